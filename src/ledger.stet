@@ -1,11 +1,13 @@
 // The machine's clock, and the books in which each of its busy cycles is entered twice: once by
 // the billing tag that's current, and once by the process that's on the processor.
 import cost
-import ./split { Cycles }
+import idmap { IdMap }
+import ./split { Cycles, Weight, is_proportional, split }
 
 pub type AccountId = index of Ledger.accounts
 pub type ContainerId = index of Ledger.containers
 pub type ProcessId = index of Ledger.by_process
+pub type HoldId = idmap.Id<Hold>
 
 pub type Activity = own | served | interrupt | flush
 
@@ -24,8 +26,17 @@ pub type Account {
 // a queue when its requester exits can't come to mean another tenant.
 pub data Container { account: AccountId, has_exited: Bool = false }
 
+// Cycles that have been spent for owners who aren't known yet, or who will share them.
+pub data Hold { cycles: Cycles = 0 }
+
 // Says where the cycles that are spent go.
-pub type Tag = charge(ContainerId, Activity)
+pub type Tag = charge(ContainerId, Activity) | hold(HoldId)
+
+// A container's part in a batch, such as the pages that it wrote.
+pub data Contribution { container: ContainerId, weight: Weight }
+
+// An account's part in a batch, and how much of that came from requesters that have exited.
+data Stake { weight: Int = 0, exited: Int = 0 }
 
 pub data ClockOverflow {}
 
@@ -34,12 +45,14 @@ pub type Ledger {
   pub readonly idle: Cycles = 0,
   pub readonly accounts: List<Account> = [],
   pub readonly containers: List<Container> = [],
+  pub readonly holds: IdMap<Hold> = IdMap.new(),
   pub readonly by_process: List<Cycles> = [],
   pub readonly tag: Tag? = none,
   pub readonly process: ProcessId? = none,
 }
-  // Every busy cycle is in exactly one account, and on exactly one process's bill.
-  claim @accounts.sum(account => account.total) == @now - @idle
+  // Every busy cycle is in exactly one account or hold, and on exactly one process's bill.
+  claim @accounts.sum(account => account.total) + @holds.values.sum(hold => hold.cycles)
+    == @now - @idle
   claim @by_process.sum() == @now - @idle
 
   // A container belongs to the same account for good, whether or not its requester has exited.
@@ -111,6 +124,11 @@ pub fn Ledger.spend(edit self, cycles: Cycles) {
     }
   }
 
+  // Nobody is charged for cycles that are held.
+  claim if succeeds and old @tag is some(:hold(hold)) {
+    @accounts == old @accounts and @holds.at(hold).cycles == (old @holds).at(hold).cycles + cycles
+  }
+
   claim cost.steps() <= 1
   claim never allocates
 
@@ -121,13 +139,116 @@ pub fn Ledger.spend(edit self, cycles: Cycles) {
   match tag {
     :charge(id, activity) => {
       container = @containers[id]
-      @accounts[container.account].add(
-        activity,
-        cycles,
-        if container.has_exited { cycles } else { 0 },
-      )
+      @accounts[container.account].add_for(container, activity, cycles)
     }
+    :hold(hold) => @holds.at(hold).cycles += cycles
   }
+}
+
+pub fn Ledger.open_hold(edit self) -> HoldId {
+  claim @holds.at(result).cycles == 0 and @accounts == old @accounts
+
+  @holds.add(Hold {})
+}
+
+// The weight that an account's containers have contributed.
+pub spec fn weight_of(account: Int, contributions: [Contribution], containers: [Container]) -> Int {
+  contributions.sum(each => {
+    if containers.get(Int(each.container)) is some(container)
+        and Int(container.account) == account {
+      each.weight
+    } else {
+      0
+    }
+  })
+}
+
+// Closes a hold, and divides its cycles among the accounts that contributed. They're divided by
+// account and not by container, so that rounding can't add up against a tenant with many processes.
+pub fn Ledger.settle(edit self, hold: HoldId, activity: Activity, contributions: [Contribution]) {
+  require @holds.has(hold), not contributions.is_empty()
+
+  claim not @holds.has(hold) and @now == old @now and @idle == old @idle
+  claim @accounts.size == old @accounts.size
+
+  // Each account pays for its own part of the batch, and one that had no part pays nothing.
+  claim every i in 0..@accounts.size {
+    is_proportional(
+      @accounts[i].total - (old @accounts)[i].total,
+      (old @holds).at(hold).cycles,
+      weight_of(i, contributions, old @containers),
+      contributions.sum(each => each.weight),
+    )
+  }
+
+  cycles = @holds.at(hold).cycles
+
+  // Most interrupts have one owner, and need no division.
+  if contributions is [only] {
+    container = @containers[only.container]
+    _ = @holds.remove(hold)
+    @accounts[container.account].add_for(container, activity, cycles)
+    return
+  }
+
+  stakes = stakes_in(contributions, @containers).entry_list()
+  shares = split(cycles, stakes.map(stake => stake.value.weight))
+  spec whole = contributions.sum(each => each.weight)
+  prove stakes.map(stake => stake.value.weight).sum() == whole
+  prove whole >= 1
+  prove every at in 0..stakes.size {
+    is_proportional(
+      shares[at],
+      cycles,
+      weight_of(stakes[at].key, contributions, @containers),
+      whole,
+    )
+  }
+
+  _ = @holds.remove(hold)
+  for done, stake in stakes {
+    invariant @accounts.size == old @accounts.size
+    invariant every at in 0..stakes.size {
+      if 0 <= stakes[at].key < @accounts.size {
+        @accounts[stakes[at].key].total - (old @accounts)[stakes[at].key].total
+          == if at < done { shares[at] } else { 0 }
+      }
+    }
+
+    invariant every i in 0..@accounts.size {
+      @accounts[i].total == (old @accounts)[i].total or any at in 0..done { stakes[at].key == i }
+    }
+
+    after_exit = Int(i128(shares[done]) * stake.value.exited / stake.value.weight)
+    @accounts[stake.key].add(activity, shares[done], after_exit)
+  }
+}
+
+// Adds up contributions by account, in the order that the accounts first contributed.
+fn stakes_in(contributions: [Contribution], containers: [Container]) -> Map<Int, Stake> {
+  claim every account: Int {
+    (result.get(account)?.weight else 0) == weight_of(account, contributions, containers)
+  }
+
+  claim result.values().sum(stake => stake.weight) == contributions.sum(each => each.weight)
+
+  var stakes = Map<Int, Stake>()
+  for done, contribution in contributions {
+    invariant every account: Int {
+      (stakes.get(account)?.weight else 0) == weight_of(account, contributions[..done], containers)
+    }
+
+    container = containers[Int(contribution.container)]
+    edit stake = stakes.get_or_insert(Int(container.account), Stake {})
+    stake.weight += contribution.weight
+    if container.has_exited { stake.exited += contribution.weight }
+  }
+
+  stakes
+}
+
+fn Account.add_for(edit self, container: Container, activity: Activity, cycles: Cycles) {
+  @add(activity, cycles, after_exit: if container.has_exited { cycles } else { 0 })
 }
 
 fn Account.add(edit self, activity: Activity, cycles: Cycles, after_exit: Cycles) {

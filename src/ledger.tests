@@ -50,3 +50,54 @@ test "the clock refuses to overflow" {
   books.ledger.spend_as(:charge(books.bob, :own), Int.max_value())
   expect books.ledger.spend(1) fails ClockOverflow {}
 }
+
+fn Ledger.hold_for(edit self, cycles: Cycles) -> HoldId {
+  hold = @open_hold()
+  @spend_as(:hold(hold), cycles)
+  hold
+}
+
+fn part(container: ContainerId, weight: Weight) -> Contribution {
+  Contribution { container, weight }
+}
+
+test "held cycles are charged only when they're settled, in any order" {
+  var books = open_books()
+  first = books.ledger.hold_for(30)
+  second = books.ledger.hold_for(400)
+  books.ledger.spend_as(:hold(first), 5)
+  expect books.ledger.totals() == [0, 0] and books.ledger.by_process == [435]
+
+  books.ledger.settle(second, :interrupt, [part(books.ann, 1)])
+  expect books.ledger.totals() == [400, 0]
+
+  books.ledger.settle(first, :interrupt, [part(books.bob, 1)])
+  expect books.ledger.accounts[1] == Account { total: 35, interrupts: 35 }
+  expect books.ledger.holds.size() == 0
+}
+
+test "a tenant's containers count as one contributor" {
+  var books = open_books()
+  hold = books.ledger.hold_for(2)
+
+  // Rounded one by one, the first two would each get a cycle.
+  books.ledger.settle(hold, :flush, [
+    part(books.ann, 1),
+    part(books.ann_again, 1),
+    part(books.bob, 1),
+  ])
+  expect books.ledger.totals() == [1, 1]
+}
+
+test "a batch is charged to a requester that exits while it's held" {
+  var books = open_books()
+  hold = books.ledger.hold_for(100)
+  books.ledger.note_exit(books.ann)
+  books.ledger.settle(hold, :flush, [
+    part(books.ann, 1),
+    part(books.bob, 1),
+    part(books.ann_again, 2),
+  ])
+  expect books.ledger.accounts
+    == [Account { total: 75, flushes: 75, after_exit: 25 }, Account { total: 25, flushes: 25 }]
+}
