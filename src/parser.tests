@@ -1,0 +1,56 @@
+fn refusal(text: Str) -> Text {
+  _ = parse(text) catch e { return "{e.line_number}: {e.message}" }
+  "accepted"
+}
+
+test "reads settings, tenants and processes" {
+  workload = parse("""
+    set switch 7  # cheap
+    tenant ann
+    tenant bob
+
+    process job of bob repeat 3 at 1_000
+      work 5
+      sleep 20
+    process other of ann
+    """)
+  expect workload.get(:switch) == 7 and workload.get(:quantum) == 100_000
+  expect workload.tenants == ["ann", "bob"]
+  expect workload.processes.map(each => (Int(each.tenant), Int(each.start), Int(each.rounds)))
+    == [(1, 1000, 3), (0, 0, 1)]
+  expect workload.scripts == [[:work(5), :sleep(20)], []]
+}
+
+test "options can be in either order, or alone" {
+  line = each("at 4 repeat 2", "repeat 2 at 4")
+  process = parse("tenant a\nprocess p of a {line}").processes[0]
+  expect process.start == 4 and process.rounds == 2
+  expect parse("tenant a\nprocess p of a at 4").processes[0].start == 4
+  expect parse("tenant a\nprocess p of a repeat 2").processes[0].rounds == 2
+}
+
+test "a file from Windows is read the same" {
+  expect parse("\u{feff}tenant a\r\ntenant b\r\n") == parse("tenant a\ntenant b")
+}
+
+test "a mistake is reported with its line" {
+  expect refusal("\ntenants a") == "2: unknown keyword 'tenants'"
+  expect refusal("tenant a b") == "1: expected 'tenant NAME'"
+  expect refusal("tenant a\ntenant a") == "2: 'a' is already declared"
+  expect refusal("tenant [a]") == "1: a name has only ASCII letters, digits, _ and -, unlike '[a]'"
+  expect refusal("set speed 1") == "1: unknown setting 'speed'"
+  expect refusal("set timer 1\nset timer 2") == "2: 'timer' is already set"
+  expect refusal("process p of a") == "1: no tenant 'a' is declared above"
+  expect refusal("tenant a\nprocess p of a\nprocess p of a") == "3: 'p' is already declared"
+  expect refusal("tenant a\nprocess p of a at 1 at 2")
+    == "2: expected 'process NAME of TENANT [at TIME] [repeat COUNT]'"
+  expect refusal("tenant a\nprocess p of a\ntenant b\nwork 1")
+    .starts_with("4: a step has to follow")
+  expect parse([0xff]) fails InvalidLine { line_number: 1, .. }
+}
+
+test "a number has to be in its range" {
+  word = each("0", "-1", "+1", "1.5", "_", "x", "9223372036854775808")
+  expect refusal("set quantum {word}")
+    == "1: expected a whole number from 1 to 9223372036854775807, not '{word}'"
+}
