@@ -6,13 +6,17 @@ import ./split { Cycles, Weight, is_proportional, split }
 
 pub type AccountId = index of Ledger.accounts
 pub type ContainerId = index of Ledger.containers
-pub type ProcessId = index of Ledger.by_process
+pub type ProcessId = index of Ledger.processes
 pub type HoldId = idmap.Id<Hold>
 
 pub type Activity = own | served | interrupt | flush
 
+pub type Payer = tenant | overhead
+
 // What one tenant, or one kind of overhead, has been charged.
 pub type Account {
+  pub readonly name: Text,
+  pub readonly payer: Payer,
   pub readonly total: Cycles = 0,
   pub readonly own: Cycles = 0,
   pub readonly served: Cycles = 0,
@@ -21,6 +25,9 @@ pub type Account {
   pub readonly after_exit: Cycles = 0,  // The part of the total whose requester had exited.
 }
   claim @total == @own + @served + @interrupts + @flushes
+
+// The time that a process has had on the processor. A shared process is billed to nobody.
+pub data ProcessTime { name: Text, billed_to: AccountId?, cycles: Cycles = 0 }
 
 // A resource container stands for a requester. It's never freed or reused, so a tag that's still in
 // a queue when its requester exits can't come to mean another tenant.
@@ -46,14 +53,14 @@ pub type Ledger {
   pub readonly accounts: List<Account> = [],
   pub readonly containers: List<Container> = [],
   pub readonly holds: IdMap<Hold> = IdMap.new(),
-  pub readonly by_process: List<Cycles> = [],
+  pub readonly processes: List<ProcessTime> = [],
   pub readonly tag: Tag? = none,
   pub readonly process: ProcessId? = none,
 }
   // Every busy cycle is in exactly one account or hold, and on exactly one process's bill.
   claim @accounts.sum(account => account.total) + @holds.values.sum(hold => hold.cycles)
     == @now - @idle
-  claim @by_process.sum() == @now - @idle
+  claim @processes.sum(process => process.cycles) == @now - @idle
 
   // A container belongs to the same account for good, whether or not its requester has exited.
   claim every method {
@@ -64,8 +71,8 @@ pub type Ledger {
 
 pub fn Ledger.new() -> Ledger { Ledger {} }
 
-pub fn Ledger.add_account(edit self) -> AccountId {
-  @accounts.push(Account {})
+pub fn Ledger.add_account(edit self, name: Str, payer: Payer) -> AccountId {
+  @accounts.push(Account { name, payer })
   AccountId.at(@accounts, @accounts.size - 1)
 }
 
@@ -76,9 +83,9 @@ pub fn Ledger.add_container(edit self, account: AccountId) -> ContainerId {
   ContainerId.at(@containers, @containers.size - 1)
 }
 
-pub fn Ledger.add_process(edit self) -> ProcessId {
-  @by_process.push(0)
-  ProcessId.at(@by_process, @by_process.size - 1)
+pub fn Ledger.add_process(edit self, name: Str, billed_to: AccountId?) -> ProcessId {
+  @processes.push(ProcessTime { name, billed_to })
+  ProcessId.at(@processes, @processes.size - 1)
 }
 
 pub fn Ledger.note_exit(edit self, container: ContainerId) {
@@ -135,7 +142,7 @@ pub fn Ledger.spend(edit self, cycles: Cycles) {
   tag = @tag else panic("a tag is set before any work")
   process = @process else panic("a process is set before any work")
   @now = @after(cycles)
-  @by_process[process] += cycles
+  @processes[process].cycles += cycles
   match tag {
     :charge(id, activity) => {
       container = @containers[id]

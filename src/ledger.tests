@@ -3,14 +3,16 @@ data Books { ledger: Ledger, ann: ContainerId, ann_again: ContainerId, bob: Cont
 
 fn open_books() -> Books {
   var ledger = Ledger.new()
-  first = ledger.add_account()
-  second = ledger.add_account()
-  ledger.set_process(ledger.add_process())
+  first = ledger.add_account("ann", :tenant)
+  second = ledger.add_account("bob", :tenant)
+  ledger.set_process(ledger.add_process("server", none))
   ann = ledger.add_container(first)
   ann_again = ledger.add_container(first)
   bob = ledger.add_container(second)
   Books { ledger, ann, ann_again, bob }
 }
+
+fn blank(name: Str) -> Account { Account { name, payer: :tenant } }
 
 fn Ledger.spend_as(edit self, tag: Tag, cycles: Cycles) {
   @set_tag(tag)
@@ -24,9 +26,11 @@ test "the tag decides who is charged, and the process doesn't" {
   books.ledger.spend_as(:charge(books.ann, :own), 10)
   books.ledger.spend_as(:charge(books.bob, :served), 200)
   books.ledger.spend_as(:charge(books.ann_again, :served), 3)
-  expect books.ledger.accounts
-    == [Account { total: 13, own: 10, served: 3 }, Account { total: 200, served: 200 }]
-  expect books.ledger.by_process == [213]
+  expect books.ledger.accounts == [
+    Account { ..blank("ann"), total: 13, own: 10, served: 3 },
+    Account { ..blank("bob"), total: 200, served: 200 },
+  ]
+  expect books.ledger.processes[0].cycles == 213
 }
 
 test "a container is still charged after its requester exits" {
@@ -35,7 +39,8 @@ test "a container is still charged after its requester exits" {
   books.ledger.note_exit(books.ann)
   books.ledger.spend_as(:charge(books.ann, :served), 5)
   books.ledger.spend_as(:charge(books.ann_again, :served), 1)
-  expect books.ledger.accounts[0] == Account { total: 16, own: 10, served: 6, after_exit: 5 }
+  expect books.ledger.accounts[0]
+    == Account { ..blank("ann"), total: 16, own: 10, served: 6, after_exit: 5 }
 }
 
 test "idle time is charged to nobody" {
@@ -66,13 +71,13 @@ test "held cycles are charged only when they're settled, in any order" {
   first = books.ledger.hold_for(30)
   second = books.ledger.hold_for(400)
   books.ledger.spend_as(:hold(first), 5)
-  expect books.ledger.totals() == [0, 0] and books.ledger.by_process == [435]
+  expect books.ledger.totals() == [0, 0] and books.ledger.processes[0].cycles == 435
 
   books.ledger.settle(second, :interrupt, [part(books.ann, 1)])
   expect books.ledger.totals() == [400, 0]
 
   books.ledger.settle(first, :interrupt, [part(books.bob, 1)])
-  expect books.ledger.accounts[1] == Account { total: 35, interrupts: 35 }
+  expect books.ledger.accounts[1] == Account { ..blank("bob"), total: 35, interrupts: 35 }
   expect books.ledger.holds.size() == 0
 }
 
@@ -98,6 +103,8 @@ test "a batch is charged to a requester that exits while it's held" {
     part(books.bob, 1),
     part(books.ann_again, 2),
   ])
-  expect books.ledger.accounts
-    == [Account { total: 75, flushes: 75, after_exit: 25 }, Account { total: 25, flushes: 25 }]
+  expect books.ledger.accounts == [
+    Account { ..blank("ann"), total: 75, flushes: 75, after_exit: 25 },
+    Account { ..blank("bob"), total: 25, flushes: 25 },
+  ]
 }

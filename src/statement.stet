@@ -1,0 +1,123 @@
+// The final statement, which sets the charges by cause beside a simple bill by process.
+import unicode { Align }
+import ./ledger { Account, Ledger, ProcessTime }
+import ./split { Cycles }
+
+pub type Statement {
+  pub readonly accounts: List<Account>,
+  pub readonly processes: List<ProcessTime>,
+  pub readonly busy: Cycles,
+  pub readonly idle: Cycles,
+}
+  // Tenant charges plus declared overhead equal the busy cycles, and so does the bill by process.
+  claim @accounts.sum(account => account.total) == @busy
+  claim @processes.sum(process => process.cycles) == @busy
+
+pub fn Statement.of(ledger: Ledger) -> Statement {
+  require ledger.holds.values.is_empty()
+
+  claim result.accounts == ledger.accounts and result.processes == ledger.processes
+  claim result.busy + result.idle == ledger.now and result.idle == ledger.idle
+
+  Statement {
+    accounts: ledger.accounts,
+    processes: ledger.processes,
+    busy: ledger.now - ledger.idle,
+    idle: ledger.idle,
+  }
+}
+
+pub fn Statement.text(self) -> Text {
+  [
+    section("Charges by cause", @charge_rows()),
+    section("Declared overhead", @overhead_rows()),
+    section("Bill by process", @process_rows(), labels: 2),
+    section("The two bills compared", @comparison_rows()),
+    @summary(),
+  ].join("\n")
+}
+
+type Row = List<Text>
+
+fn Statement.charge_rows(self) -> List<Row> {
+  var rows: List<Row> = [
+    ["tenant", "own work", "in servers", "interrupts", "flushes", "total", "after exit"],
+  ]
+
+  for account in @accounts {
+    if account.payer is :tenant {
+      Account { own, served, interrupts, flushes, total, after_exit, .. } = account
+      rows.push(row([account.name], [own, served, interrupts, flushes, total, after_exit]))
+    }
+  }
+
+  rows
+}
+
+fn Statement.overhead_rows(self) -> List<Row> {
+  var rows: List<Row> = [["kind", "cycles"]]
+  for account in @accounts {
+    if account.payer is :overhead { rows.push(row([account.name], [account.total])) }
+  }
+
+  rows
+}
+
+fn Statement.process_rows(self) -> List<Row> {
+  var rows: List<Row> = [["process", "billed to", "cycles"]]
+  for process in @processes {
+    payer: Str = if process.billed_to is some(id) { @accounts[Int(id)].name } else { "(nobody)" }
+    rows.push(row([process.name, payer], [process.cycles]))
+  }
+
+  rows
+}
+
+fn Statement.comparison_rows(self) -> List<Row> {
+  var billed = List.filled(@accounts.size, 0)
+  for process in @processes {
+    if process.billed_to is some(id) { billed[Int(id)] += process.cycles }
+  }
+
+  var rows: List<Row> = [["payer", "by cause", "by process", "difference"]], overhead = 0
+  for at, account in @accounts {
+    match account.payer {
+      :tenant => rows.push(comparison(account.name, account.total, billed[at]))
+      :overhead => overhead += account.total
+    }
+  }
+
+  rows.push(comparison("declared overhead", overhead, 0))
+  rows.push(comparison("billed to nobody", 0, @unbilled()))
+  rows.push(comparison("busy cycles", @busy, @busy))
+  rows
+}
+
+// The cycles that the bill by process gives to no tenant.
+fn Statement.unbilled(self) -> Int {
+  @processes.sum(process => if process.billed_to is none { process.cycles } else { 0 })
+}
+
+fn Statement.summary(self) -> Text {
+  times =
+    "The machine was busy for {@busy.with_commas()} cycles, and idle for {@idle.with_commas()}.\n"
+  if @busy == 0 { return times }
+
+  tenths = @unbilled().mul_div(1000, @busy, :half_even) else panic("a part is at most the whole")
+  "{times}The bill by process leaves {tenths / 10}.{tenths % 10}% of the busy cycles billed to nobody.\n"
+}
+
+fn comparison(label: Str, by_cause: Int, by_process: Int) -> Row {
+  row([label], [by_cause, by_process, by_cause - by_process])
+}
+
+fn row(labels: [Str], amounts: [Int]) -> Row {
+  labels.map(label => "{label}") + amounts.map(amount => amount.with_commas())
+}
+
+// The first row has the headings. `labels` is how many columns come before the amounts.
+fn section(title: Str, rows: [Row], labels: Size = 1) -> Text {
+  alignments =
+    List.filled_by(rows[0].size, at => if at < labels { Align.left } else { Align.right })
+  "{title}\n{unicode.format_table(rows, alignments)}"
+}
