@@ -1,0 +1,201 @@
+// A simulated kernel with one processor. Its threads take turns, and each works through an inbox of
+// messages. Every message has a billing tag, which the thread takes on while it handles it.
+import ./ledger { AccountId, ContainerId, Ledger, ProcessId, Tag }
+import ./split { Cycles }
+import ./statement { Statement }
+import ./timeline { Timeline }
+import ./workload { Count, ScriptId, Step, Workload }
+
+// The cycles that no tenant pays for. Nothing else is ever charged as overhead.
+table Overhead | label: Str {
+  switch       | "context switches"
+  timer        | "timer interrupts"
+}
+
+type ThreadId = index of Kernel.threads
+
+data Message { tag: Tag, job: Job }
+
+// A process's whole life is one job, which ends with its exit.
+type Job = program(ScriptId, rounds: Count, ContainerId)
+
+data Thread {
+  process: ProcessId,
+  inbox: Deque<Message> = Deque(),  // The first is the one that it's handling.
+  round: Int = 0,                   // How many times it has been through that message's script.
+  step: Size = 0,
+  spent: Cycles = 0,  // On that step, so far.
+}
+
+type Event = deliver(ThreadId, Message) | wake(ThreadId)
+
+type Kernel {
+  workload: read Workload,
+  ledger: Ledger,
+  overhead: List<ContainerId>,  // One for each kind.
+  own_process: ProcessId,       // Stands in for a process when no thread is on the processor.
+  timeline: Timeline<Event> = Timeline.new(),
+  threads: List<Thread> = [],
+  ready: Deque<ThreadId> = Deque(),
+  running: ThreadId? = none,
+  last_run: ThreadId? = none,
+  turn_left: Cycles = 0,
+}
+
+// Runs a workload until there's nothing left to do.
+pub fn run(workload: Workload) -> Statement {
+  var kernel = boot(workload)
+  while kernel.advance() {}
+  Statement.of(kernel.ledger)
+}
+
+fn boot(workload: Workload) -> Kernel {
+  var books = Ledger.new()
+  tenants = workload.tenants.map(name => books.add_account(name, :tenant))
+  overhead = Overhead.all.map(kind => books.add_container(books.add_account(kind.label, :overhead)))
+  own_process = books.add_process("[kernel]", none)
+  var kernel = Kernel { workload, ledger: books, overhead, own_process }
+
+  for process in workload.processes {
+    account = tenants[Int(process.tenant)]
+    container = kernel.ledger.add_container(account)
+    job = Job.program(process.script, process.rounds, container)
+    thread = kernel.add_thread(process.name, billed_to: account)
+    kernel.timeline.add(process.start, :deliver(thread, Message {
+      tag: :charge(container, :own),
+      job,
+    }))
+  }
+
+  kernel
+}
+
+fn Kernel.add_thread(edit self, name: Str, billed_to: AccountId?) -> ThreadId {
+  @threads.push(Thread { process: @ledger.add_process(name, billed_to) })
+  ThreadId.at(@threads, @threads.size - 1)
+}
+
+// Does the most urgent thing that there is to do. Returns false if there's none, now or later.
+fn Kernel.advance(edit self) -> Bool {
+  while @timeline.pop_due(@ledger.now) is some(event) { @handle(event) }
+
+  if @running is some(thread) {
+    @run_thread(thread)
+  } else if @ready.pop_front() is some(thread) {
+    @dispatch(thread)
+  } else if @timeline.next_time() is some(time) {
+    @ledger.idle_until(time)
+  } else {
+    return false
+  }
+
+  true
+}
+
+fn Kernel.handle(edit self, take event: Event) {
+  match take event {
+    :deliver(thread, message) => @post(thread, message)
+    :wake(thread) => @ready.push_back(thread)
+  }
+}
+
+// A thread whose inbox isn't empty is already running, ready or waiting for something else.
+fn Kernel.post(edit self, thread: ThreadId, take message: Message) {
+  if @threads[thread].inbox.is_empty() { @ready.push_back(thread) }
+  @threads[thread].inbox.push_back(message)
+}
+
+fn Kernel.dispatch(edit self, thread: ThreadId) {
+  if @last_run != thread { @spend(@overhead_tag(:switch), @workload.get(:switch)) }
+  @running = thread
+  @last_run = thread
+  @turn_left = @workload.get(:quantum)
+}
+
+// Runs a thread until its step is done, an event is due or its turn is over. The timer is off while
+// no other thread is ready.
+fn Kernel.run_thread(edit self, thread: ThreadId) {
+  needed = @step_cost(thread) - @threads[thread].spent
+  var burst: Cycles = needed
+  if not @ready.is_empty() {
+    if @turn_left == 0 and needed > 0 { return @preempt(thread) }
+    burst = min(burst, @turn_left)
+  }
+
+  if @timeline.next_time() is some(time) { burst = min(burst, time - @ledger.now) }
+  @spend(@threads[thread].inbox[0].tag, burst)
+  @turn_left -= min(burst, @turn_left)
+  if burst < needed {
+    @threads[thread].spent += burst
+  } else {
+    @threads[thread].spent = 0
+    @finish_step(thread)
+  }
+}
+
+fn Kernel.preempt(edit self, thread: ThreadId) {
+  @spend(@overhead_tag(:timer), @workload.get(:timer))
+  @running = none
+  @ready.push_back(thread)
+}
+
+// Spends cycles under a tag. The bill by process gives them to whichever thread is on the
+// processor, even if it was only interrupted.
+fn Kernel.spend(edit self, tag: Tag, cycles: Cycles) {
+  @ledger.set_process(
+    if @running is some(thread) { @threads[thread].process } else { @own_process }
+  )
+  @ledger.set_tag(tag)
+  @ledger.spend(cycles)
+}
+
+fn Kernel.overhead_tag(self, kind: Overhead) -> Tag { :charge(@overhead[Int(kind)], :own) }
+
+// Returns none once a thread is past its script's last step.
+fn Kernel.next_step(self, thread: ThreadId) -> Step? {
+  match @threads[thread].inbox[0].job {
+    :program(script, _, _) => @workload.scripts[script].get(@threads[thread].step)
+  }
+}
+
+fn Kernel.step_cost(self, thread: ThreadId) -> Cycles {
+  match @next_step(thread) else return 0 {
+    :work(cycles) => cycles
+    :sleep(_) => 0
+  }
+}
+
+// Carries out a step whose cycles have all been spent.
+fn Kernel.finish_step(edit self, thread: ThreadId) {
+  step = @next_step(thread) else return @finish_job(thread)
+  @threads[thread].step += 1
+  match step {
+    :work(_) => {}
+    :sleep(cycles) => {
+      @timeline.add(@ledger.after(cycles), :wake(thread))
+      @running = none
+    }
+  }
+
+  @repeat_if_due(thread)
+}
+
+// Takes a process that has finished a round back to its first step, unless that was its last.
+fn Kernel.repeat_if_due(edit self, id: ThreadId) {
+  edit thread = @threads[id]
+  :program(script, rounds, _) = thread.inbox[0].job
+  if thread.step == @workload.scripts[script].size and thread.round + 1 < rounds {
+    thread.round += 1
+    thread.step = 0
+  }
+}
+
+fn Kernel.finish_job(edit self, id: ThreadId) {
+  edit thread = @threads[id]
+  message = thread.inbox.pop_front() else panic("a running thread has a message")
+  thread.step = 0
+  if thread.inbox.is_empty() { @running = none }
+  match take message.job {
+    :program(_, _, container) => @ledger.note_exit(container)
+  }
+}

@@ -1,0 +1,37 @@
+// The events that are still to come. Those due at the same time come in the order they were added.
+import ./split { Cycles }
+
+data Entry<T> { time: Cycles, order: Int, event: T }
+
+pub type Timeline<T> { entries: Heap<Entry<T>> = Heap(), added: Int = 0 }
+
+pub fn Timeline.new<T>() -> Timeline<T> { Timeline<T> {} }
+
+pub fn Timeline.add(edit self, time: Cycles, take event: T) {
+  @entries.push(Entry { time, order: @added, event }, (a, b) => a.is_before(b))
+  @added += 1
+}
+
+pub fn Timeline.next_time(self) -> Cycles? { @entries.peek()?.time }
+
+// Removes the next event, if its time has come.
+pub fn Timeline.pop_due(edit self, now: Cycles) -> T? {
+  if try @next_time() > now { return none }
+  entry = try @entries.pop((a, b) => a.is_before(b))
+  take entry.event
+}
+
+fn Entry.is_before(self, other: Entry<T>) -> Bool { (@time, @order) < (other.time, other.order) }
+
+test "events come by time, and then in the order they were added" (times: List<u8>) {
+  var timeline = Timeline.new<Int>(), seen = List<Int>()
+  for at, time in times { timeline.add(Int(time) % 4, at) }
+  for now in 0..4 {
+    while timeline.pop_due(now) is some(at) {
+      expect times[at] % 4 == now
+      seen.push(at)
+    }
+  }
+
+  expect seen == List.filled_by(times.size, at => at).sorted_by(at => times[at] % 4)
+}
