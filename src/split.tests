@@ -1,5 +1,3 @@
-import decimal
-
 test "shares follow the weights" {
   expect split(100, [1, 3]) == [25, 75]
   expect split(7, [5]) == [7]
