@@ -4,7 +4,7 @@ import ./ledger { AccountId, ContainerId, Ledger, ProcessId, Tag }
 import ./split { Cycles }
 import ./statement { Statement }
 import ./timeline { Timeline }
-import ./workload { Count, ScriptId, Step, Workload }
+import ./workload { Count, Request, ScriptId, Step, Workload }
 
 // The cycles that no tenant pays for. Nothing else is ever charged as overhead.
 table Overhead | label: Str {
@@ -16,8 +16,9 @@ type ThreadId = index of Kernel.threads
 
 data Message { tag: Tag, job: Job }
 
-// A process's whole life is one job, which ends with its exit.
-type Job = program(ScriptId, rounds: Count, ContainerId)
+type Job =
+  | program(ScriptId, rounds: Count)      // a process's whole life, which ends with its exit
+  | request(ScriptId, caller: ThreadId?)  // the caller, if there is one, is waiting for it
 
 data Thread {
   process: ProcessId,
@@ -36,6 +37,7 @@ type Kernel {
   own_process: ProcessId,       // Stands in for a process when no thread is on the processor.
   timeline: Timeline<Event> = Timeline.new(),
   threads: List<Thread> = [],
+  servers: List<ThreadId> = [],
   ready: Deque<ThreadId> = Deque(),
   running: ThreadId? = none,
   last_run: ThreadId? = none,
@@ -59,7 +61,7 @@ fn boot(workload: Workload) -> Kernel {
   for process in workload.processes {
     account = tenants[Int(process.tenant)]
     container = kernel.ledger.add_container(account)
-    job = Job.program(process.script, process.rounds, container)
+    job = Job.program(process.script, process.rounds)
     thread = kernel.add_thread(process.name, billed_to: account)
     kernel.timeline.add(process.start, :deliver(thread, Message {
       tag: :charge(container, :own),
@@ -67,6 +69,7 @@ fn boot(workload: Workload) -> Kernel {
     }))
   }
 
+  kernel.servers = workload.servers.map(name => kernel.add_thread(name, billed_to: none))
   kernel
 }
 
@@ -154,7 +157,8 @@ fn Kernel.overhead_tag(self, kind: Overhead) -> Tag { :charge(@overhead[Int(kind
 // Returns none once a thread is past its script's last step.
 fn Kernel.next_step(self, thread: ThreadId) -> Step? {
   match @threads[thread].inbox[0].job {
-    :program(script, _, _) => @workload.scripts[script].get(@threads[thread].step)
+    :program(script, _) | :request(script, _) =>
+      @workload.scripts[script].get(@threads[thread].step)
   }
 }
 
@@ -162,6 +166,7 @@ fn Kernel.step_cost(self, thread: ThreadId) -> Cycles {
   match @next_step(thread) else return 0 {
     :work(cycles) => cycles
     :sleep(_) => 0
+    :call(_) | :send(_) => @workload.get(:message)
   }
 }
 
@@ -175,15 +180,35 @@ fn Kernel.finish_step(edit self, thread: ThreadId) {
       @timeline.add(@ledger.after(cycles), :wake(thread))
       @running = none
     }
+    :call(request) => {
+      @send(request, @requester(thread), caller: thread)
+      @running = none
+    }
+    :send(request) => @send(request, @requester(thread), caller: none)
   }
 
   @repeat_if_due(thread)
 }
 
+// The container that a thread's script is running for. In a server, it came with the request.
+fn Kernel.requester(self, thread: ThreadId) -> ContainerId {
+  container_in(@threads[thread].inbox[0].tag)
+}
+
+fn container_in(tag: Tag) -> ContainerId {
+  :charge(container, _) = tag else panic("a script runs for a known owner")
+  container
+}
+
+fn Kernel.send(edit self, request: Request, container: ContainerId, caller: ThreadId?) {
+  message = Message { tag: :charge(container, :served), job: :request(request.script, caller) }
+  @post(@servers[Int(request.server)], message)
+}
+
 // Takes a process that has finished a round back to its first step, unless that was its last.
 fn Kernel.repeat_if_due(edit self, id: ThreadId) {
   edit thread = @threads[id]
-  :program(script, rounds, _) = thread.inbox[0].job
+  :program(script, rounds) = thread.inbox[0].job else return
   if thread.step == @workload.scripts[script].size and thread.round + 1 < rounds {
     thread.round += 1
     thread.step = 0
@@ -196,6 +221,7 @@ fn Kernel.finish_job(edit self, id: ThreadId) {
   thread.step = 0
   if thread.inbox.is_empty() { @running = none }
   match take message.job {
-    :program(_, _, container) => @ledger.note_exit(container)
+    :program(_, _) => @ledger.note_exit(container_in(message.tag))
+    :request(_, caller) => if caller is some(waiting) { @ready.push_back(waiting) }
   }
 }

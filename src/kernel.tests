@@ -47,3 +47,54 @@ test "a run that's too long for the clock is refused" {
   step = each("work", "sleep")
   expect simulate_with("process job of ann\n {step} 9223372036854775807") fails ClockOverflow {}
 }
+
+const servers = """
+  set message 2
+  server db
+    on query
+      work 700
+  server web
+    on page
+      work 40
+      call db.query
+      work 5
+  """
+
+test "a tag follows its request through every server" {
+  bill = simulate_with("""
+    {servers}
+    process shop of ann repeat 3
+      call web.page
+    process report of bob
+      call db.query
+    """)
+  expect bill.account("ann").own == 3 * 2 and bill.account("ann").served == 3 * 747
+  expect bill.account("bob").own == 2 and bill.account("bob").served == 700
+  expect bill.time_of("db") == 4 * 700 and bill.time_of("shop") == 3 * 2
+  expect bill.account("ann").after_exit == 0
+}
+
+test "a server that's preempted keeps its request's tag" {
+  bill = simulate_with("""
+    {servers}
+    set quantum 7
+    process shop of ann
+      send db.query
+    process report of bob
+      work 900
+      send db.query
+    """)
+  expect bill.account("ann").total == 702 and bill.account("bob").total == 1602
+}
+
+test "requests that outlive their process are charged to its tenant, and not to the next one" {
+  bill = simulate_with("""
+    {servers}
+    process brief of ann repeat 2
+      send web.page
+    process next of bob at 20
+      work 1
+    """)
+  expect bill.account("ann").served == 2 * 747 and bill.account("ann").after_exit == 2 * 747
+  expect bill.account("bob").total == 1
+}

@@ -1,5 +1,5 @@
 // Reads a workload file, whose format is in README.md. Every name is declared before it's used.
-import ./workload { Process, ScriptId, Setting, Step, TenantId, Workload }
+import ./workload { Process, Request, ScriptId, ServerId, Setting, Step, TenantId, Workload }
 
 pub data InvalidLine { line_number: Int, message: Text }
 
@@ -10,16 +10,22 @@ table Keyword | usage: Str {
   set         | "set SETTING CYCLES"
   tenant      | "tenant NAME"
   process     | "process NAME of TENANT [at TIME] [repeat COUNT]"
+  server      | "server NAME"
+  on          | "on REQUEST"
   work        | "work CYCLES"
   sleep       | "sleep CYCLES"
+  call        | "call SERVER.REQUEST"
+  send        | "send SERVER.REQUEST"
 }
 
 type Parser {
   workload: Workload = Workload {},
   changed: Set<Setting> = Set(),
   tenants: Map<Text, TenantId> = Map(),
-  process_names: Set<Text> = Set(),
-  script: ScriptId? = none,  // The script that a step would be added to.
+  process_names: Set<Text> = Set(),      // Servers are processes too.
+  requests: Map<Text, Request> = Map(),  // By SERVER.REQUEST.
+  server: ServerId? = none,              // The server that an `on` would be added to.
+  script: ScriptId? = none,              // The script that a step would be added to.
 }
 
 pub fn parse(input: [u8]) -> Workload {
@@ -39,14 +45,24 @@ fn Parser.add_line(edit self, line: [u8]) {
   words = text.words().list()
   first = words.first() else return
   keyword = Keyword.from_name(first) else fail mistake("unknown keyword '{first}'")
+  if keyword is :set | :tenant | :process | :server { @end_declaration() }
   match (keyword, words[1..]) {
     (:set, [name, cycles]) => @change_setting(name, cycles)
     (:tenant, [name]) => @add_tenant(name)
     (:process, [name, "of", tenant, ..]) => @add_process(name, tenant, words[4..])
+    (:server, [name]) => @add_server(name)
+    (:on, [name]) => @add_request(name)
     (:work, [cycles]) => @add_step(:work(number(cycles, least: 0)))
     (:sleep, [cycles]) => @add_step(:sleep(number(cycles, least: 0)))
+    (:call, [name]) => @add_step(:call(@request_named(name)))
+    (:send, [name]) => @add_step(:send(@request_named(name)))
     else => fail misuse(keyword)
   }
+}
+
+fn Parser.end_declaration(edit self) {
+  @server = none
+  @script = none
 }
 
 fn Parser.change_setting(edit self, name: Str, cycles: Str) {
@@ -54,14 +70,12 @@ fn Parser.change_setting(edit self, name: Str, cycles: Str) {
   if @changed.has(setting) { fail mistake("'{name}' is already set") }
   @changed.add(setting)
   @workload.settings[Int(setting)] = number(cycles, setting.least)
-  @script = none
 }
 
 fn Parser.add_tenant(edit self, name: Str) {
   check_name(name, is_taken: @tenants.has(name))
   @workload.tenants.push(name)
   @tenants[name] = TenantId.at(@workload.tenants, @workload.tenants.size - 1)
-  @script = none
 }
 
 fn Parser.add_process(edit self, name: Str, owner: Str, options: [Str]) {
@@ -79,6 +93,21 @@ fn Parser.add_process(edit self, name: Str, owner: Str, options: [Str]) {
   })
 }
 
+fn Parser.add_server(edit self, name: Str) {
+  check_name(name, is_taken: @process_names.has(name))
+  @process_names.add(name)
+  @workload.servers.push(name)
+  @server = ServerId.at(@workload.servers, @workload.servers.size - 1)
+}
+
+fn Parser.add_request(edit self, name: Str) {
+  server = @server else fail mistake("'on' has to follow a server")
+  full_name = "{@workload.servers[server]}.{name}"
+  check_name(name, is_taken: @requests.has(full_name))
+  script = @begin_script()
+  @requests[full_name] = Request { server, script }
+}
+
 fn Parser.begin_script(edit self) -> ScriptId {
   @workload.scripts.push([])
   script = ScriptId.at(@workload.scripts, @workload.scripts.size - 1)
@@ -87,12 +116,20 @@ fn Parser.begin_script(edit self) -> ScriptId {
 }
 
 fn Parser.add_step(edit self, step: Step) {
-  script = @script else fail mistake("a step has to follow a process")
+  script = @script else fail mistake("a step has to follow a process or an 'on'")
   @workload.scripts[script].push(step)
 }
 
 fn Parser.tenant_named(self, name: Str) -> TenantId {
   @tenants.get(name) else fail mistake("no tenant '{name}' is declared above")
+}
+
+// A server can only ask those that are declared above it. So requests can't go around in a circle,
+// and every run ends without a deadlock.
+fn Parser.request_named(self, name: Str) -> Request {
+  request = @requests.get(name) else fail mistake("no request '{name}' is declared above")
+  if @server == request.server { fail mistake("a server can't send a request to itself") }
+  request
 }
 
 // Returns the values of a line's two options, each of which may be given once, in either order.

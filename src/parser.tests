@@ -54,3 +54,18 @@ test "a number has to be in its range" {
   expect refusal("set quantum {word}")
     == "1: expected a whole number from 1 to 9223372036854775807, not '{word}'"
 }
+
+test "a server can only ask servers that are declared above it" {
+  expect refusal("server a\non x\nserver b\non x\ncall a.x\nsend a.x") == "accepted"
+  expect refusal("server a\non x\ncall b.x\nserver b\non x")
+    == "3: no request 'b.x' is declared above"
+  expect refusal("server a\non x\non y\nsend a.x") == "4: a server can't send a request to itself"
+}
+
+test "a request belongs to one server" {
+  expect refusal("server a\ntenant t\non x") == "3: 'on' has to follow a server"
+  expect refusal("server a\non x\non x") == "3: 'x' is already declared"
+  expect refusal("server a\non x\nserver b\nwork 1")
+    == "4: a step has to follow a process or an 'on'"
+  expect refusal("server a\ntenant t\nprocess a of t") == "3: 'a' is already declared"
+}

@@ -2,17 +2,26 @@
 import ./split { Cycles }
 
 pub type TenantId = index of Workload.tenants
+pub type ServerId = index of Workload.servers
 pub type ScriptId = index of Workload.scripts
 pub type Count = Int where it >= 1
 
 // The machine's costs and delays, in cycles.
 pub table Setting | standard: Cycles | least: Int {
-  quantum         | 100_000          | 1  // how long a thread runs before another that's ready takes over
+  quantum         | 100_000          | 1  // a thread's turn, if another is ready
   timer           | 500              | 0  // the interrupt that ends its turn
   switch          | 1_500            | 0  // putting a different thread on the processor
+  message         | 300              | 0  // sending a request to a server
 }
 
-pub type Step = work(Cycles) | sleep(Cycles)
+// Something that a server can be asked to do.
+pub data Request { server: ServerId, script: ScriptId }
+
+pub type Step =
+  | work(Cycles)
+  | sleep(Cycles)
+  | call(Request)  // waits until the server has finished
+  | send(Request)  // doesn't wait
 
 // A tenant's own program. It runs its script a number of times, and then exits.
 pub data Process { name: Text, tenant: TenantId, script: ScriptId, start: Cycles, rounds: Count }
@@ -20,6 +29,7 @@ pub data Process { name: Text, tenant: TenantId, script: ScriptId, start: Cycles
 pub data Workload {
   settings: List<Cycles> = Setting.all.map(setting => setting.standard),
   tenants: List<Text> = [],
+  servers: List<Text> = [],
   scripts: List<List<Step>> = [],
   processes: List<Process> = [],
 }
