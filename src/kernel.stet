@@ -1,6 +1,8 @@
 // A simulated kernel with one processor. Its threads take turns, and each works through an inbox of
 // messages. Every message has a billing tag, which the thread takes on while it handles it.
-import ./ledger { AccountId, ContainerId, Ledger, ProcessId, Tag }
+part devices
+
+import ./ledger { AccountId, ContainerId, Contribution, HoldId, Ledger, ProcessId, Tag }
 import ./split { Cycles }
 import ./statement { Statement }
 import ./timeline { Timeline }
@@ -12,6 +14,9 @@ table Overhead | label: Str {
   timer        | "timer interrupts"
 }
 
+// The kernel's own threads.
+type Daemon = | driver
+
 type ThreadId = index of Kernel.threads
 
 data Message { tag: Tag, job: Job }
@@ -19,6 +24,7 @@ data Message { tag: Tag, job: Job }
 type Job =
   | program(ScriptId, rounds: Count)      // a process's whole life, which ends with its exit
   | request(ScriptId, caller: ThreadId?)  // the caller, if there is one, is waiting for it
+  | identify(Cause)                       // for the driver, after an interrupt
 
 data Thread {
   process: ProcessId,
@@ -28,7 +34,7 @@ data Thread {
   spent: Cycles = 0,  // On that step, so far.
 }
 
-type Event = deliver(ThreadId, Message) | wake(ThreadId)
+type Event = deliver(ThreadId, Message) | wake(ThreadId) | disk_done(Cause)
 
 type Kernel {
   workload: read Workload,
@@ -37,11 +43,13 @@ type Kernel {
   own_process: ProcessId,       // Stands in for a process when no thread is on the processor.
   timeline: Timeline<Event> = Timeline.new(),
   threads: List<Thread> = [],
+  daemons: List<ThreadId> = [],
   servers: List<ThreadId> = [],
   ready: Deque<ThreadId> = Deque(),
   running: ThreadId? = none,
   last_run: ThreadId? = none,
   turn_left: Cycles = 0,
+  finished_on_disk: Deque<Cause> = Deque(),  // Each is waiting for its interrupt.
 }
 
 // Runs a workload until there's nothing left to do.
@@ -70,6 +78,7 @@ fn boot(workload: Workload) -> Kernel {
   }
 
   kernel.servers = workload.servers.map(name => kernel.add_thread(name, billed_to: none))
+  kernel.daemons = Daemon.all.map(daemon => kernel.add_thread("[{daemon.name}]", billed_to: none))
   kernel
 }
 
@@ -82,7 +91,9 @@ fn Kernel.add_thread(edit self, name: Str, billed_to: AccountId?) -> ThreadId {
 fn Kernel.advance(edit self) -> Bool {
   while @timeline.pop_due(@ledger.now) is some(event) { @handle(event) }
 
-  if @running is some(thread) {
+  if @next_interrupt() is some(cause) {
+    @interrupt(cause)
+  } else if @running is some(thread) {
     @run_thread(thread)
   } else if @ready.pop_front() is some(thread) {
     @dispatch(thread)
@@ -99,6 +110,7 @@ fn Kernel.handle(edit self, take event: Event) {
   match take event {
     :deliver(thread, message) => @post(thread, message)
     :wake(thread) => @ready.push_back(thread)
+    :disk_done(cause) => @finished_on_disk.push_back(cause)
   }
 }
 
@@ -154,19 +166,28 @@ fn Kernel.spend(edit self, tag: Tag, cycles: Cycles) {
 
 fn Kernel.overhead_tag(self, kind: Overhead) -> Tag { :charge(@overhead[Int(kind)], :own) }
 
-// Returns none once a thread is past its script's last step.
+// Returns none once a thread is past its script's last step, or if its job has no script.
 fn Kernel.next_step(self, thread: ThreadId) -> Step? {
   match @threads[thread].inbox[0].job {
     :program(script, _) | :request(script, _) =>
       @workload.scripts[script].get(@threads[thread].step)
+    :identify(_) => none
   }
 }
 
 fn Kernel.step_cost(self, thread: ThreadId) -> Cycles {
-  match @next_step(thread) else return 0 {
+  step = @next_step(thread) else return @cost_to_finish(@threads[thread].inbox[0].job)
+  match step {
     :work(cycles) => cycles
-    :sleep(_) => 0
+    :sleep(_) | :read_page => 0
     :call(_) | :send(_) => @workload.get(:message)
+  }
+}
+
+fn Kernel.cost_to_finish(self, job: Job) -> Cycles {
+  match job {
+    :program(_, _) | :request(_, _) => 0
+    :identify(cause) => @cost_to_identify(cause)
   }
 }
 
@@ -185,6 +206,7 @@ fn Kernel.finish_step(edit self, thread: ThreadId) {
       @running = none
     }
     :send(request) => @send(request, @requester(thread), caller: none)
+    :read_page => @start_read(thread)
   }
 
   @repeat_if_due(thread)
@@ -223,5 +245,6 @@ fn Kernel.finish_job(edit self, id: ThreadId) {
   match take message.job {
     :program(_, _) => @ledger.note_exit(container_in(message.tag))
     :request(_, caller) => if caller is some(waiting) { @ready.push_back(waiting) }
+    :identify(cause) => @identify(hold_in(message.tag), cause)
   }
 }

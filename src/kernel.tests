@@ -98,3 +98,53 @@ test "requests that outlive their process are charged to its tenant, and not to 
   expect bill.account("ann").served == 2 * 747 and bill.account("ann").after_exit == 2 * 747
   expect bill.account("bob").total == 1
 }
+
+const devices = "set interrupt 20\nset identify 5\nset disk_delay 300"
+
+test "a disk's interrupt is charged to the reader, and not to the process that it interrupts" {
+  bill = simulate_with("""
+    {devices}
+    process reader of ann
+      read
+    process bystander of bob
+      work 1000
+    """)
+  expect bill.account("ann").interrupts == 25 and bill.account("bob").total == 1000
+  expect bill.time_of("reader") == 0 and bill.time_of("bystander") == 1020
+  expect bill.time_of("[driver]") == 5
+}
+
+test "an interrupt's time is charged to nobody until the driver has had its turn" {
+  workload = parse("""
+    {devices}
+    set switch 0
+    tenant ann
+    tenant bob
+    process reader of ann
+      read
+    process bystander of bob
+      work 1000
+    """)
+  var kernel = boot(workload)
+
+  // The handler runs from 300 to 320, the bystander until 1020, and the driver until 1025.
+  while kernel.ledger.now < 1020 { _ = kernel.advance() }
+  expect kernel.ledger.accounts[0].total == 0 and kernel.ledger.accounts[1].total == 1000
+  expect kernel.ledger.holds.values.map(hold => Int(hold.cycles)) == [20]
+
+  while kernel.ledger.now < 1025 { _ = kernel.advance() }
+  expect kernel.ledger.accounts[0].total == 25 and kernel.ledger.holds.size() == 0
+}
+
+test "a server's read is charged to its requester, even one that has exited" {
+  bill = simulate_with("""
+    {devices}
+    server db
+      on query
+        read
+    process brief of bob
+      send db.query
+    """)
+  expect bill.account("bob").interrupts == 25 and bill.account("bob").after_exit == 25
+  expect bill.account("ann").total == 0
+}

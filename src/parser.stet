@@ -16,6 +16,7 @@ table Keyword | usage: Str {
   sleep       | "sleep CYCLES"
   call        | "call SERVER.REQUEST"
   send        | "send SERVER.REQUEST"
+  read        | "read"
 }
 
 type Parser {
@@ -56,6 +57,7 @@ fn Parser.add_line(edit self, line: [u8]) {
     (:sleep, [cycles]) => @add_step(:sleep(number(cycles, least: 0)))
     (:call, [name]) => @add_step(:call(@request_named(name)))
     (:send, [name]) => @add_step(:send(@request_named(name)))
+    (:read, []) => @add_step(:read_page)
     else => fail misuse(keyword)
   }
 }

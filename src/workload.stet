@@ -12,6 +12,9 @@ pub table Setting | standard: Cycles | least: Int {
   timer           | 500              | 0  // the interrupt that ends its turn
   switch          | 1_500            | 0  // putting a different thread on the processor
   message         | 300              | 0  // sending a request to a server
+  interrupt       | 2_000            | 0  // a device's interrupt handler
+  identify        | 800              | 0  // finding the owner of one thing that it reported
+  disk_delay      | 200_000          | 0  // how long the disk takes, without the processor
 }
 
 // Something that a server can be asked to do.
@@ -22,6 +25,7 @@ pub type Step =
   | sleep(Cycles)
   | call(Request)  // waits until the server has finished
   | send(Request)  // doesn't wait
+  | read_page      // waits for the disk
 
 // A tenant's own program. It runs its script a number of times, and then exits.
 pub data Process { name: Text, tenant: TenantId, script: ScriptId, start: Cycles, rounds: Count }
