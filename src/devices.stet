@@ -2,7 +2,15 @@
 part of kernel
 
 // Why an interrupt was raised. Its handler doesn't look at this, and leaves it to the driver.
-type Cause = page_read(reader: ThreadId, ContainerId)
+type Cause = page_read(reader: ThreadId, ContainerId) | packets(Count)
+
+data Socket { container: ContainerId, request: Request }
+
+data Network {
+  sockets: Map<PortNumber, Socket> = Map(),
+  ring: Deque<PortNumber> = Deque(),  // The packets that the driver hasn't looked at.
+  unreported: Size = 0,               // How many of those have come since the last interrupt.
+}
 
 fn Kernel.start_read(edit self, reader: ThreadId) {
   @start_disk(:page_read(reader, @requester(reader)))
@@ -14,7 +22,22 @@ fn Kernel.start_disk(edit self, take cause: Cause) {
   @timeline.add(@ledger.after(@workload.get(:disk_delay)), :disk_done(cause))
 }
 
-fn Kernel.next_interrupt(edit self) -> Cause? { @finished_on_disk.pop_front() }
+// Packets keep to their own schedule, however late the kernel is in noticing them.
+fn Kernel.receive(edit self, traffic: Traffic) {
+  @network.ring.push_back(traffic.port)
+  @network.unreported += 1
+  if traffic.count > 1 {
+    start = traffic.start.checked_add(traffic.gap) else fail ClockOverflow {}
+    @timeline.add(start, :packet(Traffic { ..traffic, start, count: traffic.count - 1 }))
+  }
+}
+
+// The disk comes first. One interrupt reports all the packets that are waiting.
+fn Kernel.next_interrupt(edit self) -> Cause? {
+  if @finished_on_disk.pop_front() is some(cause) { return cause }
+  if @network.unreported == 0 { return none }
+  :packets(replace(edit @network.unreported, 0))
+}
 
 // Runs an interrupt's handler, on top of whatever thread is running. That thread is seldom the
 // owner, so the time is held, and the hold goes on to the driver as its message's tag.
@@ -27,6 +50,7 @@ fn Kernel.interrupt(edit self, take cause: Cause) {
 fn Kernel.cost_to_identify(self, cause: Cause) -> Cycles {
   match cause {
     :page_read(_, _) => @workload.get(:identify)
+    :packets(count) => @workload.get(:identify).checked_mul(count) else fail ClockOverflow {}
   }
 }
 
@@ -37,7 +61,19 @@ fn Kernel.identify(edit self, hold: HoldId, take cause: Cause) {
       @ledger.settle(hold, :interrupt, [Contribution { container, weight: 1 }])
       @ready.push_back(reader)
     }
+    :packets(count) => {
+      owners = List.filled_by(count, _ => Contribution { container: @route_packet(), weight: 1 })
+      @ledger.settle(hold, :interrupt, owners)
+    }
   }
+}
+
+// Sends the oldest packet to the server that listens on its port, and returns its owner.
+fn Kernel.route_packet(edit self) -> ContainerId {
+  port = @network.ring.pop_front() else panic("a reported packet is in the ring")
+  socket = @network.sockets.get(port) else return @overhead[Int(Overhead.stray)]
+  @send(socket.request, socket.container, caller: none)
+  socket.container
 }
 
 fn hold_in(tag: Tag) -> HoldId {

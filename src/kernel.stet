@@ -2,16 +2,19 @@
 // messages. Every message has a billing tag, which the thread takes on while it handles it.
 part devices
 
-import ./ledger { AccountId, ContainerId, Contribution, HoldId, Ledger, ProcessId, Tag }
+import ./ledger {
+  AccountId, ClockOverflow, ContainerId, Contribution, HoldId, Ledger, ProcessId, Tag,
+}
 import ./split { Cycles }
 import ./statement { Statement }
 import ./timeline { Timeline }
-import ./workload { Count, Request, ScriptId, Step, Workload }
+import ./workload { Count, PortNumber, Request, ScriptId, Step, Traffic, Workload }
 
 // The cycles that no tenant pays for. Nothing else is ever charged as overhead.
 table Overhead | label: Str {
   switch       | "context switches"
   timer        | "timer interrupts"
+  stray        | "stray packets"
 }
 
 // The kernel's own threads.
@@ -34,7 +37,11 @@ data Thread {
   spent: Cycles = 0,  // On that step, so far.
 }
 
-type Event = deliver(ThreadId, Message) | wake(ThreadId) | disk_done(Cause)
+type Event =
+  | deliver(ThreadId, Message)
+  | wake(ThreadId)
+  | disk_done(Cause)
+  | packet(Traffic)  // the first of those that are left
 
 type Kernel {
   workload: read Workload,
@@ -50,6 +57,7 @@ type Kernel {
   last_run: ThreadId? = none,
   turn_left: Cycles = 0,
   finished_on_disk: Deque<Cause> = Deque(),  // Each is waiting for its interrupt.
+  network: Network = Network {},
 }
 
 // Runs a workload until there's nothing left to do.
@@ -77,6 +85,12 @@ fn boot(workload: Workload) -> Kernel {
     }))
   }
 
+  for port, listener in workload.listeners {
+    container = kernel.ledger.add_container(tenants[Int(listener.tenant)])
+    kernel.network.sockets[port] = Socket { container, request: listener.request }
+  }
+
+  for traffic in workload.traffic { kernel.timeline.add(traffic.start, :packet(traffic)) }
   kernel.servers = workload.servers.map(name => kernel.add_thread(name, billed_to: none))
   kernel.daemons = Daemon.all.map(daemon => kernel.add_thread("[{daemon.name}]", billed_to: none))
   kernel
@@ -111,6 +125,7 @@ fn Kernel.handle(edit self, take event: Event) {
     :deliver(thread, message) => @post(thread, message)
     :wake(thread) => @ready.push_back(thread)
     :disk_done(cause) => @finished_on_disk.push_back(cause)
+    :packet(traffic) => @receive(traffic)
   }
 }
 

@@ -148,3 +148,44 @@ test "a server's read is charged to its requester, even one that has exited" {
   expect bill.account("bob").interrupts == 25 and bill.account("bob").after_exit == 25
   expect bill.account("ann").total == 0
 }
+
+const sites = """
+  server web
+    on page
+      work 40
+  port 80 of ann to web.page
+  port 81 of bob to web.page
+  """
+
+test "a packet's interrupt and its request are charged to the port's owner" {
+  bill = simulate_with("""
+    {devices}
+    {sites}
+    packets 3 to 80 at 100 every 200
+    process bystander of bob
+      work 1000
+    """)
+  expect bill.account("ann").interrupts == 3 * 25 and bill.account("ann").served == 3 * 40
+  expect bill.account("bob").total == 1000 and bill.time_of("bystander") == 1060
+}
+
+test "packets that share an interrupt share its cost, and a stray one's part is overhead" {
+  bill = simulate_with("{devices}\n{sites}\npackets 3 to 80\npackets 2 to 81\npackets 1 to 23")
+
+  // The handler and the driver take 50 cycles, whose exact shares are 25, 16.67 and 8.33.
+  expect bill.account("ann").interrupts == 25 and bill.account("bob").interrupts == 17
+  expect bill.account("stray packets").total == 8
+  expect bill.time_of("[kernel]") == 20 + 2 * 10
+}
+
+test "packets that arrive during an interrupt wait for the next one" {
+  // They arrive at 0, 8, 16, 24 and 32, and the interrupts begin at 0, 20 and 40.
+  bill = simulate_with("{devices}\n{sites}\npackets 5 to 80 every 8")
+  expect bill.account("ann").interrupts == 3 * 20 + 5 * 5
+}
+
+test "packets can't take the clock past its end" {
+  most = Int.max_value()
+  expect simulate_with("packets 2 to 80 at 1 every {most}") fails ClockOverflow {}
+  expect simulate_with("set identify {most}\npackets 2 to 80") fails ClockOverflow {}
+}

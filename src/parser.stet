@@ -1,5 +1,8 @@
 // Reads a workload file, whose format is in README.md. Every name is declared before it's used.
-import ./workload { Process, Request, ScriptId, ServerId, Setting, Step, TenantId, Workload }
+import ./workload {
+  Listener, PortNumber, Process, Request, ScriptId, ServerId, Setting, Step, TenantId, Traffic,
+  Workload,
+}
 
 pub data InvalidLine { line_number: Int, message: Text }
 
@@ -12,6 +15,8 @@ table Keyword | usage: Str {
   process     | "process NAME of TENANT [at TIME] [repeat COUNT]"
   server      | "server NAME"
   on          | "on REQUEST"
+  port        | "port PORT of TENANT to SERVER.REQUEST"
+  packets     | "packets COUNT to PORT [at TIME] [every CYCLES]"
   work        | "work CYCLES"
   sleep       | "sleep CYCLES"
   call        | "call SERVER.REQUEST"
@@ -46,13 +51,15 @@ fn Parser.add_line(edit self, line: [u8]) {
   words = text.words().list()
   first = words.first() else return
   keyword = Keyword.from_name(first) else fail mistake("unknown keyword '{first}'")
-  if keyword is :set | :tenant | :process | :server { @end_declaration() }
+  if keyword is :set | :tenant | :process | :server | :port | :packets { @end_declaration() }
   match (keyword, words[1..]) {
     (:set, [name, cycles]) => @change_setting(name, cycles)
     (:tenant, [name]) => @add_tenant(name)
     (:process, [name, "of", tenant, ..]) => @add_process(name, tenant, words[4..])
     (:server, [name]) => @add_server(name)
     (:on, [name]) => @add_request(name)
+    (:port, [port, "of", tenant, "to", request]) => @add_listener(port, tenant, request)
+    (:packets, [count, "to", port, ..]) => @add_traffic(count, port, words[4..])
     (:work, [cycles]) => @add_step(:work(number(cycles, least: 0)))
     (:sleep, [cycles]) => @add_step(:sleep(number(cycles, least: 0)))
     (:call, [name]) => @add_step(:call(@request_named(name)))
@@ -110,6 +117,23 @@ fn Parser.add_request(edit self, name: Str) {
   @requests[full_name] = Request { server, script }
 }
 
+fn Parser.add_listener(edit self, word: Str, tenant: Str, request: Str) {
+  port = port_number(word)
+  if @workload.listeners.has(port) { fail mistake("port {port} already has an owner") }
+  listener = Listener { tenant: @tenant_named(tenant), request: @request_named(request) }
+  @workload.listeners[port] = listener
+}
+
+fn Parser.add_traffic(edit self, count: Str, port: Str, options: [Str]) {
+  (start, gap) = option_values(:packets, options, "at", "every")
+  @workload.traffic.push(Traffic {
+    count: number(count, least: 1),
+    port: port_number(port),
+    start: number(start else "0", least: 0),
+    gap: number(gap else "0", least: 0),
+  })
+}
+
 fn Parser.begin_script(edit self) -> ScriptId {
   @workload.scripts.push([])
   script = ScriptId.at(@workload.scripts, @workload.scripts.size - 1)
@@ -161,6 +185,8 @@ fn number(word: Str, least: Int, most: Int = Int.max_value()) -> Int {
   if word.replace("_", "").parse_digits(10) is some(n) and least <= n <= most { return n }
   fail mistake("expected a whole number from {least} to {most}, not '{word}'")
 }
+
+fn port_number(word: Str) -> PortNumber { number(word, least: 1, most: 65_535) }
 
 fn misuse(keyword: Keyword) -> Mistake { mistake("expected '{keyword.usage}'") }
 

@@ -69,3 +69,11 @@ test "a request belongs to one server" {
     == "4: a step has to follow a process or an 'on'"
   expect refusal("server a\ntenant t\nprocess a of t") == "3: 'a' is already declared"
 }
+
+test "a port has one owner, and packets may go to any port" {
+  site = "tenant t\nserver a\non x\nport 80 of t to a.x"
+  expect refusal("{site}\nport 80 of t to a.x") == "5: port 80 already has an owner"
+  expect refusal("packets 1 to 65536") == "1: expected a whole number from 1 to 65535, not '65536'"
+  expect parse("{site}\npackets 3 to 23 every 9 at 4").traffic
+    == [Traffic { port: 23, count: 3, start: 4, gap: 9 }]
+}

@@ -5,6 +5,7 @@ pub type TenantId = index of Workload.tenants
 pub type ServerId = index of Workload.servers
 pub type ScriptId = index of Workload.scripts
 pub type Count = Int where it >= 1
+pub type PortNumber = Int where 1 <= it <= 65_535
 
 // The machine's costs and delays, in cycles.
 pub table Setting | standard: Cycles | least: Int {
@@ -30,12 +31,20 @@ pub type Step =
 // A tenant's own program. It runs its script a number of times, and then exits.
 pub data Process { name: Text, tenant: TenantId, script: ScriptId, start: Cycles, rounds: Count }
 
+// A port's owner, and the request that each packet for the port becomes.
+pub data Listener { tenant: TenantId, request: Request }
+
+// Packets that arrive from outside, `gap` cycles apart.
+pub data Traffic { port: PortNumber, count: Count, start: Cycles, gap: Cycles }
+
 pub data Workload {
   settings: List<Cycles> = Setting.all.map(setting => setting.standard),
   tenants: List<Text> = [],
   servers: List<Text> = [],
   scripts: List<List<Step>> = [],
   processes: List<Process> = [],
+  listeners: Map<PortNumber, Listener> = Map(),
+  traffic: List<Traffic> = [],
 }
 
 pub fn Workload.get(self, setting: Setting) -> Cycles { @settings[Int(setting)] }
