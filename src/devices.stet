@@ -2,7 +2,10 @@
 part of kernel
 
 // Why an interrupt was raised. Its handler doesn't look at this, and leaves it to the driver.
-type Cause = page_read(reader: ThreadId, ContainerId) | packets(Count)
+type Cause =
+  | page_read(reader: ThreadId, ContainerId)
+  | batch_written(writers: List<Contribution>)
+  | packets(Count)
 
 data Socket { container: ContainerId, request: Request }
 
@@ -49,7 +52,7 @@ fn Kernel.interrupt(edit self, take cause: Cause) {
 
 fn Kernel.cost_to_identify(self, cause: Cause) -> Cycles {
   match cause {
-    :page_read(_, _) => @workload.get(:identify)
+    :page_read(_, _) | :batch_written(_) => @workload.get(:identify)
     :packets(count) => @workload.get(:identify).checked_mul(count) else fail ClockOverflow {}
   }
 }
@@ -61,6 +64,7 @@ fn Kernel.identify(edit self, hold: HoldId, take cause: Cause) {
       @ledger.settle(hold, :interrupt, [Contribution { container, weight: 1 }])
       @ready.push_back(reader)
     }
+    :batch_written(writers) => @ledger.settle(hold, :interrupt, writers)
     :packets(count) => {
       owners = List.filled_by(count, _ => Contribution { container: @route_packet(), weight: 1 })
       @ledger.settle(hold, :interrupt, owners)

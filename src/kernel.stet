@@ -1,11 +1,11 @@
 // A simulated kernel with one processor. Its threads take turns, and each works through an inbox of
 // messages. Every message has a billing tag, which the thread takes on while it handles it.
-part devices
+part devices, writeback
 
 import ./ledger {
   AccountId, ClockOverflow, ContainerId, Contribution, HoldId, Ledger, ProcessId, Tag,
 }
-import ./split { Cycles }
+import ./split { Cycles, Weight }
 import ./statement { Statement }
 import ./timeline { Timeline }
 import ./workload { Count, PortNumber, Request, ScriptId, Step, Traffic, Workload }
@@ -18,16 +18,17 @@ table Overhead | label: Str {
 }
 
 // The kernel's own threads.
-type Daemon = | driver
+type Daemon = driver | flusher
 
 type ThreadId = index of Kernel.threads
 
 data Message { tag: Tag, job: Job }
 
 type Job =
-  | program(ScriptId, rounds: Count)      // a process's whole life, which ends with its exit
-  | request(ScriptId, caller: ThreadId?)  // the caller, if there is one, is waiting for it
-  | identify(Cause)                       // for the driver, after an interrupt
+  | program(ScriptId, rounds: Count)            // a process's whole life, which ends with its exit
+  | request(ScriptId, caller: ThreadId?)        // the caller, if there is one, is waiting for it
+  | identify(Cause)                             // for the driver, after an interrupt
+  | flush(writers: List<Contribution>, Cycles)  // for the flusher
 
 data Thread {
   process: ProcessId,
@@ -42,6 +43,7 @@ type Event =
   | wake(ThreadId)
   | disk_done(Cause)
   | packet(Traffic)  // the first of those that are left
+  | flush_due
 
 type Kernel {
   workload: read Workload,
@@ -58,6 +60,7 @@ type Kernel {
   turn_left: Cycles = 0,
   finished_on_disk: Deque<Cause> = Deque(),  // Each is waiting for its interrupt.
   network: Network = Network {},
+  dirty: DirtyPages = DirtyPages {},
 }
 
 // Runs a workload until there's nothing left to do.
@@ -126,6 +129,7 @@ fn Kernel.handle(edit self, take event: Event) {
     :wake(thread) => @ready.push_back(thread)
     :disk_done(cause) => @finished_on_disk.push_back(cause)
     :packet(traffic) => @receive(traffic)
+    :flush_due => @start_flush()
   }
 }
 
@@ -186,7 +190,7 @@ fn Kernel.next_step(self, thread: ThreadId) -> Step? {
   match @threads[thread].inbox[0].job {
     :program(script, _) | :request(script, _) =>
       @workload.scripts[script].get(@threads[thread].step)
-    :identify(_) => none
+    :identify(_) | :flush(_, _) => none
   }
 }
 
@@ -194,7 +198,7 @@ fn Kernel.step_cost(self, thread: ThreadId) -> Cycles {
   step = @next_step(thread) else return @cost_to_finish(@threads[thread].inbox[0].job)
   match step {
     :work(cycles) => cycles
-    :sleep(_) | :read_page => 0
+    :sleep(_) | :read_page | :write_pages(_) => 0
     :call(_) | :send(_) => @workload.get(:message)
   }
 }
@@ -203,6 +207,7 @@ fn Kernel.cost_to_finish(self, job: Job) -> Cycles {
   match job {
     :program(_, _) | :request(_, _) => 0
     :identify(cause) => @cost_to_identify(cause)
+    :flush(_, cycles) => cycles
   }
 }
 
@@ -222,6 +227,7 @@ fn Kernel.finish_step(edit self, thread: ThreadId) {
     }
     :send(request) => @send(request, @requester(thread), caller: none)
     :read_page => @start_read(thread)
+    :write_pages(pages) => @write(@requester(thread), pages)
   }
 
   @repeat_if_due(thread)
@@ -261,5 +267,6 @@ fn Kernel.finish_job(edit self, id: ThreadId) {
     :program(_, _) => @ledger.note_exit(container_in(message.tag))
     :request(_, caller) => if caller is some(waiting) { @ready.push_back(waiting) }
     :identify(cause) => @identify(hold_in(message.tag), cause)
+    :flush(writers, _) => @finish_flush(hold_in(message.tag), writers)
   }
 }

@@ -189,3 +189,43 @@ test "packets can't take the clock past its end" {
   expect simulate_with("packets 2 to 80 at 1 every {most}") fails ClockOverflow {}
   expect simulate_with("set identify {most}\npackets 2 to 80") fails ClockOverflow {}
 }
+
+const flushes = "set flush_delay 500\nset flush 93\nset flush_page 1"
+
+test "a flush and its interrupt are split by pages, long after the writers have exited" {
+  bill = simulate_with("""
+    {devices}
+    {flushes}
+    server log
+      on append
+        write 2
+    process heavy of ann
+      write 3
+      send log.append
+    process light of bob
+      call log.append
+    set message 0
+    """)
+
+  // Ann wrote 5 pages and Bob 2. The flush takes 100 cycles, and its interrupt 25.
+  expect bill.account("ann").flushes == 71 and bill.account("bob").flushes == 29
+  expect bill.account("ann").interrupts == 18 and bill.account("bob").interrupts == 7
+  expect bill.account("ann").after_exit == 89 and bill.account("bob").after_exit == 36
+  expect bill.time_of("[flusher]") == 100 and bill.time_of("heavy") == 0
+}
+
+test "a write during a flush belongs to the next batch" {
+  bill = simulate_with("""
+    {flushes}
+    set quantum 10
+    process early of ann
+      write 7
+    process late of bob at 550
+      write 1
+    """)
+  expect bill.account("ann").flushes == 100 and bill.account("bob").flushes == 94
+}
+
+test "a flush can't take the clock past its end" {
+  expect simulate_with("process job of ann\nwrite {Int.max_value()}") fails ClockOverflow {}
+}

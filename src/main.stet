@@ -4,7 +4,7 @@
 import cli
 import io
 import system
-import ./kernel
+import ./kernel { TooManyPages }
 import ./ledger { ClockOverflow }
 import ./parser { InvalidLine }
 
@@ -32,6 +32,7 @@ fn main() -> u8 {
     return report_error(1, match e {
       InvalidLine(line) => "line {line.line_number}: {line.message}"
       ClockOverflow(_) => "the workload runs past cycle {Int.max_value()}, where the clock ends"
+      TooManyPages(_) => "a flush would have more than {Int.max_value()} pages"
     })
   }
 

@@ -26,6 +26,11 @@ test "each failure has its message and exit code, and prints no statement" with 
       stderr: "whocaused: the workload runs past cycle 9223372036854775807, where the clock ends\n",
     }
 
+    expect run_command("", input: "{small}write 9223372036854775807\nwrite 1") == CommandResult {
+      exit_code: 1,
+      stderr: "whocaused: a flush would have more than 9223372036854775807 pages\n",
+    }
+
     expect run_command("x")
       == CommandResult { exit_code: 2, stderr: "whocaused: \"x\": no such file or folder\n" }
     expect run_command("--help").stdout.contains("usage")

@@ -22,6 +22,7 @@ table Keyword | usage: Str {
   call        | "call SERVER.REQUEST"
   send        | "send SERVER.REQUEST"
   read        | "read"
+  write       | "write PAGES"
 }
 
 type Parser {
@@ -65,6 +66,7 @@ fn Parser.add_line(edit self, line: [u8]) {
     (:call, [name]) => @add_step(:call(@request_named(name)))
     (:send, [name]) => @add_step(:send(@request_named(name)))
     (:read, []) => @add_step(:read_page)
+    (:write, [pages]) => @add_step(:write_pages(number(pages, least: 1)))
     else => fail misuse(keyword)
   }
 }

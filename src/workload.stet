@@ -16,6 +16,9 @@ pub table Setting | standard: Cycles | least: Int {
   interrupt       | 2_000            | 0  // a device's interrupt handler
   identify        | 800              | 0  // finding the owner of one thing that it reported
   disk_delay      | 200_000          | 0  // how long the disk takes, without the processor
+  flush_delay     | 1_000_000        | 0  // from a batch's first write until it's closed
+  flush           | 20_000           | 0  // flushing a batch of any size
+  flush_page      | 400              | 0  // and each page in it
 }
 
 // Something that a server can be asked to do.
@@ -24,9 +27,10 @@ pub data Request { server: ServerId, script: ScriptId }
 pub type Step =
   | work(Cycles)
   | sleep(Cycles)
-  | call(Request)  // waits until the server has finished
-  | send(Request)  // doesn't wait
-  | read_page      // waits for the disk
+  | call(Request)       // waits until the server has finished
+  | send(Request)       // doesn't wait
+  | read_page           // waits for the disk
+  | write_pages(Count)  // doesn't wait
 
 // A tenant's own program. It runs its script a number of times, and then exits.
 pub data Process { name: Text, tenant: TenantId, script: ScriptId, start: Cycles, rounds: Count }

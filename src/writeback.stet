@@ -1,0 +1,33 @@
+// A write only marks pages as dirty. Later, the flusher sends everyone's to the disk in one batch.
+part of kernel
+
+pub data TooManyPages {}
+
+data DirtyPages {
+  by_writer: Map<ContainerId, Weight> = Map(),  // In the order that they first wrote.
+  total: Int = 0,
+}
+
+fn Kernel.write(edit self, writer: ContainerId, pages: Count) {
+  if @dirty.total == 0 {
+    @timeline.add(@ledger.after(@workload.get(:flush_delay)), :flush_due)
+  }
+
+  @dirty.total = @dirty.total.checked_add(pages) else fail TooManyPages {}
+  @dirty.by_writer[writer] = (@dirty.by_writer.get(writer) else 0) + pages
+}
+
+// Closes the batch, and hands it to the flusher. Any later write begins the next one.
+fn Kernel.start_flush(edit self) {
+  cycles = @dirty.total.checked_mul(@workload.get(:flush_page))?.checked_add(@workload.get(:flush))
+  writers = @dirty.by_writer.map((container, weight) => Contribution { container, weight })
+  job = Job.flush(writers, cycles else fail ClockOverflow {})
+  @dirty = DirtyPages {}
+  @post(@daemons[Int(Daemon.flusher)], Message { tag: :hold(@ledger.open_hold()), job })
+}
+
+// The writers go along with the disk's request, because they also pay for its interrupt.
+fn Kernel.finish_flush(edit self, hold: HoldId, take writers: List<Contribution>) {
+  @ledger.settle(hold, :flush, writers)
+  @start_disk(:batch_written(writers))
+}
