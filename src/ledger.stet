@@ -178,6 +178,10 @@ pub fn Ledger.settle(edit self, hold: HoldId, activity: Activity, contributions:
   claim not @holds.has(hold) and @now == old @now and @idle == old @idle
   claim @accounts.size == old @accounts.size
 
+  // Between them, the accounts pay exactly what was held.
+  claim @accounts.sum(account => account.total)
+    == (old @accounts).sum(account => account.total) + (old @holds).at(hold).cycles
+
   // Each account pays for its own part of the batch, and one that had no part pays nothing.
   claim every i in 0..@accounts.size {
     is_proportional(

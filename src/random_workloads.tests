@@ -1,6 +1,7 @@
 // Tries the kernel on small, crowded workloads, in which most things overlap or tie.
 import random { Rng }
 import ./kernel
+import ./ledger { ClockOverflow }
 import ./parser { parse }
 import ./plain_kernel { Bills, Charges, run_plainly }
 import ./statement { Statement }
@@ -27,7 +28,7 @@ fn random_script(edit rng: Rng, servers: Int) -> Text {
 }
 
 // Port N is tenant N's, and the port after the last of those is nobody's.
-fn random_workload(seed: u32) -> Workload {
+fn random_text(seed: u32) -> Text {
   var rng = random.new(seed), text = ""
   for setting in Setting.all {
     spread = if setting is :disk_delay | :flush_delay { 150 } else { 9 }
@@ -55,7 +56,7 @@ fn random_workload(seed: u32) -> Workload {
     text.add("at {rng.below(30)} every {rng.below(12)}\n")
   }
 
-  parse(text)
+  text
 }
 
 fn bills_in(statement: Statement) -> Bills {
@@ -79,12 +80,12 @@ fn bills_in(statement: Statement) -> Bills {
 }
 
 test "both bills agree with the plain kernel's, to the cycle" (seed: u32) {
-  workload = random_workload(seed)
+  workload = parse(random_text(seed))
   expect bills_in(kernel.run(workload)) == run_plainly(workload)
 }
 
 test "neighbors don't change what a tenant pays for its processes and requests" (seed: u32) {
-  workload = random_workload(seed)
+  workload = parse(random_text(seed))
   together = kernel.run(workload)
   for tenant in 0..tenant_count {
     alone = kernel.run(Workload {
@@ -99,4 +100,33 @@ test "neighbors don't change what a tenant pays for its processes and requests" 
     // And a tenant that runs nothing pays nothing.
     for other in 0..tenant_count { expect other == tenant or alone.accounts[other].total == 0 }
   }
+}
+
+test "a damaged file is refused at the damage or later, or else runs" (
+  seed: u32,
+  place: u16,
+  byte: u8,
+) {
+  var input = copy random_text(seed).bytes
+  at = Int(place) % input.size
+  input[at] = byte
+  workload = parse(input) catch e {
+    expect e.line_number > input[..at].count(each => each == '\n')
+    return
+  }
+
+  _ = kernel.run(workload).text()
+}
+
+// Running out of clock is the only way for a huge cost to go wrong.
+test "a setting near the largest number never crashes the kernel" (
+  seed: u32,
+  setting: Setting,
+  shift: u8,
+) {
+  var workload = parse(random_text(seed))
+  workload.settings[Int(setting)] = Int.max_value() >> (shift % 8)
+  workload.settings[Int(Setting.quantum)] = Int.max_value()  // Or there would be billions of turns.
+  statement = kernel.run(workload) catch ClockOverflow(_) { return }
+  _ = statement.text()
 }
