@@ -1,6 +1,5 @@
 // The machine's clock, and the books in which each of its busy cycles is entered twice: once by
 // the billing tag that's current, and once by the process that's on the processor.
-import cost
 import idmap { IdMap }
 import ./split { Cycles, Weight, is_proportional, split }
 
@@ -96,7 +95,6 @@ pub fn Ledger.note_exit(edit self, container: ContainerId) {
 
 pub fn Ledger.set_tag(edit self, tag: Tag) {
   claim identical(self, Ledger { ..old self, tag })
-  claim cost.steps() <= 1
   claim never allocates
 
   @tag = tag
@@ -136,7 +134,6 @@ pub fn Ledger.spend(edit self, cycles: Cycles) {
     @accounts == old @accounts and @holds.at(hold).cycles == (old @holds).at(hold).cycles + cycles
   }
 
-  claim cost.steps() <= 1
   claim never allocates
 
   tag = @tag else panic("a tag is set before any work")

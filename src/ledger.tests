@@ -108,3 +108,19 @@ test "a batch is charged to a requester that exits while it's held" {
     Account { ..blank("bob"), total: 25, flushes: 25 },
   ]
 }
+
+// If a change looked at every container, account or hold, this would be far over its time limit.
+test "changing tags doesn't slow down as the books grow" {
+  var books = open_books(), tags = List<Tag>()
+  for _ in 0..100_000 {
+    account = books.ledger.add_account("", :tenant)
+    tags.push(:charge(books.ledger.add_container(account), :served))
+    tags.push(:hold(books.ledger.open_hold()))
+  }
+
+  for _ in 0..5 {
+    for tag in tags { books.ledger.spend_as(tag, 1) }
+  }
+
+  expect books.ledger.now == 1_000_000 and books.ledger.accounts.last()?.total == 5
+}
