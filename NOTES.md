@@ -16,3 +16,16 @@ SPEC.md is a short brief. These are the choices that most affect a bill.
 5. Interrupt time is charged to nobody until its owner is identified, and none is still held when the statement is printed.
 6. Changing tags takes constant time.
 7. The bill by process covers the same busy cycles, so the two bills can be compared.
+
+## Other rules
+- A run goes on until every request, flush and interrupt is finished. The same workload always gives the same statement.
+- "After exit" is the part of a tenant's total that was charged after the process that caused it had exited. Held time counts when it's settled. In a batch, it's the exited processes' part of the tenant's share, rounded down. Work from a port is never after exit.
+- Threads take turns in the order they became ready. The driver and the flusher have no priority, so interrupt time can be held for many turns.
+- A thread that's alone runs with no timer interrupts, and going back to the thread that ran last costs no switch.
+- Interrupts and switches can't be interrupted. Each disk request has its own interrupt, and those come first. One network interrupt reports all the packets that are waiting.
+- A flush's writers also pay for the interrupt that ends it, by the same pages.
+- The disk takes the same time for every request, and has no queue.
+- Replies, and starting a read or a write, cost no cycles. Nor does passing a packet to its server, beyond `identify`.
+- In the bill by process, `[kernel]` has the context switches, and the interrupts that came while no thread was on the processor.
+- Names have ASCII letters, digits, `_` and `-`. A server and a process can't share one. A setting can be set once, and a port, from 1 to 65,535, has one owner.
+- A run that would pass cycle 2^63 - 1, or put more pages than that in one flush, is refused and prints no statement.
