@@ -24,6 +24,7 @@ pub type Account {
   pub readonly after_exit: Cycles = 0,  // The part of the total whose requester had exited.
 }
   claim @total == @own + @served + @interrupts + @flushes
+  claim @after_exit <= @total
 
 // The time that a process has had on the processor. A shared process is billed to nobody.
 pub data ProcessTime { name: Text, billed_to: AccountId?, cycles: Cycles = 0 }
@@ -68,27 +69,42 @@ pub type Ledger {
     }
   }
 
+  // Only spending and settling change what an account has been charged.
+  claim every method except [spend, settle] { (old @accounts).is_prefix_of(@accounts) }
+
 pub fn Ledger.new() -> Ledger { Ledger {} }
 
 pub fn Ledger.add_account(edit self, name: Str, payer: Payer) -> AccountId {
+  claim @accounts == old @accounts + [Account { name, payer }] and Int(result) == old @accounts.size
+  claim identical(self, Ledger { ..old self, accounts: @accounts })
+
   @accounts.push(Account { name, payer })
   AccountId.at(@accounts, @accounts.size - 1)
 }
 
 pub fn Ledger.add_container(edit self, account: AccountId) -> ContainerId {
-  claim @containers[result].account == account
+  claim @containers == old @containers + [Container { account }]
+  claim Int(result) == old @containers.size
+  claim identical(self, Ledger { ..old self, containers: @containers })
 
   @containers.push(Container { account })
   ContainerId.at(@containers, @containers.size - 1)
 }
 
 pub fn Ledger.add_process(edit self, name: Str, billed_to: AccountId?) -> ProcessId {
+  claim @processes == old @processes + [ProcessTime { name, billed_to }]
+  claim Int(result) == old @processes.size
+  claim identical(self, Ledger { ..old self, processes: @processes })
+
   @processes.push(ProcessTime { name, billed_to })
   ProcessId.at(@processes, @processes.size - 1)
 }
 
 pub fn Ledger.note_exit(edit self, container: ContainerId) {
-  claim @accounts == old @accounts
+  claim identical(self, Ledger { ..old self, containers: @containers })
+  claim @containers.size == old @containers.size and every i in 0..@containers.size {
+    @containers[i].has_exited == (i == Int(container) or (old @containers)[i].has_exited)
+  }
 
   @containers[container].has_exited = true
 }
@@ -100,7 +116,12 @@ pub fn Ledger.set_tag(edit self, tag: Tag) {
   @tag = tag
 }
 
-pub fn Ledger.set_process(edit self, process: ProcessId) { @process = process }
+pub fn Ledger.set_process(edit self, process: ProcessId) {
+  claim identical(self, Ledger { ..old self, process })
+  claim never allocates
+
+  @process = process
+}
 
 // Returns the time that's a number of cycles from now.
 pub fn Ledger.after(self, cycles: Cycles) -> Cycles {
@@ -110,7 +131,7 @@ pub fn Ledger.after(self, cycles: Cycles) -> Cycles {
 pub fn Ledger.idle_until(edit self, time: Cycles) {
   require time >= @now
 
-  claim @now == time and @accounts == old @accounts
+  claim identical(self, Ledger { ..old self, now: time, idle: @idle })
 
   @idle += time - @now
   @now = time
@@ -119,7 +140,19 @@ pub fn Ledger.idle_until(edit self, time: Cycles) {
 // Keeps the processor busy for a number of cycles, under the current tag and process.
 pub fn Ledger.spend(edit self, cycles: Cycles) {
   claim fails == (old @now + cycles > Int.max_value())
+  claim if fails { identical(self, old self) }
   claim if succeeds { @now == old @now + cycles and @idle == old @idle }
+  claim @containers == old @containers and @tag == old @tag and @process == old @process
+  claim @accounts.size == old @accounts.size and @processes.size == old @processes.size
+
+  // The current process is billed for all of it, whatever the tag is.
+  claim if succeeds {
+    old @process is some(current) and every i, was in old @processes {
+      @processes[i].name == was.name
+        and @processes[i].billed_to == was.billed_to
+        and @processes[i].cycles - was.cycles == if i == Int(current) { cycles } else { 0 }
+    }
+  }
 
   // The container's account pays for all of it, and no other pays anything.
   claim if succeeds and old @tag is some(:charge(container, _)) {
@@ -129,9 +162,20 @@ pub fn Ledger.spend(edit self, cycles: Cycles) {
     }
   }
 
+  // It goes in the tag's column, and is after exit just if the requester has exited.
+  claim if succeeds and old @tag is some(:charge(container, activity)) {
+    identical(@holds, old @holds) and every i, was in old @accounts {
+      is_charged_for(activity, was, @accounts[i])
+        and @accounts[i].after_exit - was.after_exit
+          == if @containers[container].has_exited { @accounts[i].total - was.total } else { 0 }
+    }
+  }
+
   // Nobody is charged for cycles that are held.
   claim if succeeds and old @tag is some(:hold(hold)) {
-    @accounts == old @accounts and @holds.at(hold).cycles == (old @holds).at(hold).cycles + cycles
+    @accounts == old @accounts
+      and @holds.at(hold).cycles == (old @holds).at(hold).cycles + cycles
+      and keeps_other_holds(old @holds, @holds, hold)
   }
 
   claim never allocates
@@ -150,9 +194,30 @@ pub fn Ledger.spend(edit self, cycles: Cycles) {
 }
 
 pub fn Ledger.open_hold(edit self) -> HoldId {
-  claim @holds.at(result).cycles == 0 and @accounts == old @accounts
+  claim not (old @holds).has(result) and @holds.has(result) and @holds.at(result).cycles == 0
+  claim keeps_other_holds(old @holds, @holds, result)
+  claim identical(self, Ledger { ..old self, holds: @holds })
 
   @holds.add(Hold {})
+}
+
+// Whether every hold but one is as it was: open with the same cycles, or not open.
+pub spec fn keeps_other_holds(was: IdMap<Hold>, now: IdMap<Hold>, changed: HoldId) -> Bool {
+  every hold: HoldId {
+    if hold != changed {
+      now.has(hold) == was.has(hold) and if was.has(hold) { now.at(hold) == was.at(hold) }
+    }
+  }
+}
+
+// Whether an account is still the same payer's, and only one activity's column has changed.
+pub spec fn is_charged_for(activity: Activity, was: Account, now: Account) -> Bool {
+  now.name == was.name
+    and now.payer == was.payer
+    and (activity is :own or now.own == was.own)
+    and (activity is :served or now.served == was.served)
+    and (activity is :interrupt or now.interrupts == was.interrupts)
+    and (activity is :flush or now.flushes == was.flushes)
 }
 
 // The weight that an account's containers have contributed.
@@ -172,8 +237,10 @@ pub spec fn weight_of(account: Int, contributions: [Contribution], containers: [
 pub fn Ledger.settle(edit self, hold: HoldId, activity: Activity, contributions: [Contribution]) {
   require @holds.has(hold), not contributions.is_empty()
 
-  claim not @holds.has(hold) and @now == old @now and @idle == old @idle
+  claim not @holds.has(hold) and keeps_other_holds(old @holds, @holds, hold)
+  claim identical(self, Ledger { ..old self, accounts: @accounts, holds: @holds })
   claim @accounts.size == old @accounts.size
+  claim every i, was in old @accounts { is_charged_for(activity, was, @accounts[i]) }
 
   // Between them, the accounts pay exactly what was held.
   claim @accounts.sum(account => account.total)
@@ -216,6 +283,7 @@ pub fn Ledger.settle(edit self, hold: HoldId, activity: Activity, contributions:
   _ = @holds.remove(hold)
   for done, stake in stakes {
     invariant @accounts.size == old @accounts.size
+    invariant every i, was in old @accounts { is_charged_for(activity, was, @accounts[i]) }
     invariant every at in 0..stakes.size {
       if 0 <= stakes[at].key < @accounts.size {
         @accounts[stakes[at].key].total - (old @accounts)[stakes[at].key].total
@@ -238,6 +306,7 @@ fn stakes_in(contributions: [Contribution], containers: [Container]) -> Map<Int,
     (result.get(account)?.weight else 0) == weight_of(account, contributions, containers)
   }
 
+  claim every _, stake in result { 0 <= stake.exited <= stake.weight }
   claim result.values().sum(stake => stake.weight) == contributions.sum(each => each.weight)
 
   var stakes = Map<Int, Stake>()
@@ -245,6 +314,8 @@ fn stakes_in(contributions: [Contribution], containers: [Container]) -> Map<Int,
     invariant every account: Int {
       (stakes.get(account)?.weight else 0) == weight_of(account, contributions[..done], containers)
     }
+
+    invariant every _, stake in stakes { 0 <= stake.exited <= stake.weight }
 
     container = containers[Int(contribution.container)]
     edit stake = stakes.get_or_insert(Int(container.account), Stake {})
@@ -260,6 +331,8 @@ fn Account.add_for(edit self, container: Container, activity: Activity, cycles: 
 }
 
 fn Account.add(edit self, activity: Activity, cycles: Cycles, after_exit: Cycles) {
+  proved require after_exit <= cycles
+
   @total += cycles
   @after_exit += after_exit
   match activity {
