@@ -73,24 +73,89 @@ fn Statement.process_rows(self) -> List<Row> {
   rows
 }
 
+// What the two bills give to one payer.
+data Comparison { payer: Text, by_cause: Int, by_process: Int }
+
+// The last row adds up those above it, so a cycle that's missing from them would show.
 fn Statement.comparison_rows(self) -> List<Row> {
-  var billed = List.filled(@accounts.size, 0)
-  for process in @processes {
-    if process.billed_to is some(id) { billed[Int(id)] += process.cycles }
+  lines = @comparisons()
+  var rows: List<Row> = [["payer", "by cause", "by process", "difference"]]
+  for line in lines + [total_of(lines)] {
+    rows.push(row([line.payer], [line.by_cause, line.by_process, line.by_cause - line.by_process]))
   }
 
-  var rows: List<Row> = [["payer", "by cause", "by process", "difference"]], overhead = 0
+  rows
+}
+
+fn total_of(lines: [Comparison]) -> Comparison {
+  Comparison {
+    payer: "busy cycles",
+    by_cause: lines.sum(line => line.by_cause),
+    by_process: lines.sum(line => line.by_process),
+  }
+}
+
+fn Statement.comparisons(self) -> List<Comparison> {
+  // Each column adds up to the busy cycles.
+  claim result.sum(line => line.by_cause) == @busy
+  claim result.sum(line => line.by_process) == @busy
+
+  billed = @billed_by_process()
+  var lines = List<Comparison>()
+  var overhead = Comparison { payer: "declared overhead", by_cause: 0, by_process: 0 }
   for at, account in @accounts {
+    invariant lines.sum(line => line.by_cause) + overhead.by_cause
+      == @accounts[..at].sum(each => each.total)
+    invariant lines.sum(line => line.by_process) + overhead.by_process == billed[..at].sum()
+
     match account.payer {
-      :tenant => rows.push(comparison(account.name, account.total, billed[at]))
-      :overhead => overhead += account.total
+      :tenant => lines.push(Comparison {
+        payer: account.name,
+        by_cause: account.total,
+        by_process: billed[at],
+      })
+      :overhead => {
+        overhead.by_cause += account.total
+        overhead.by_process += billed[at]
+      }
     }
   }
 
-  rows.push(comparison("declared overhead", overhead, 0))
-  rows.push(comparison("billed to nobody", 0, @unbilled()))
-  rows.push(comparison("busy cycles", @busy, @busy))
-  rows
+  lines.push(overhead)
+  lines.push(Comparison { payer: "billed to nobody", by_cause: 0, by_process: @unbilled() })
+  lines
+}
+
+// The cycles of the processes that are billed to an account.
+spec fn cycles_billed(processes: [ProcessTime], account: Int) -> Int {
+  processes.sum(each => if each.billed_to is some(id) and Int(id) == account {
+    each.cycles
+  } else {
+    0
+  })
+}
+
+spec fn cycles_unbilled(processes: [ProcessTime]) -> Int {
+  processes.sum(each => if each.billed_to is none { each.cycles } else { 0 })
+}
+
+// The cycles that the bill by process gives to each account.
+fn Statement.billed_by_process(self) -> List<Int> {
+  claim result.size == @accounts.size and result.sum() + cycles_unbilled(@processes) == @busy
+  claim every account, cycles in result { cycles == cycles_billed(@processes, account) }
+
+  var billed = List.filled(@accounts.size, 0)
+  for done, process in @processes {
+    spec seen = @processes[..done]
+
+    invariant billed.size == @accounts.size
+    invariant billed.sum() + cycles_unbilled(seen) == seen.sum(each => each.cycles)
+    invariant every account, cycles in billed { cycles == cycles_billed(seen, account) }
+
+    if process.billed_to is some(id) { billed[Int(id)] += process.cycles }
+  }
+
+  billed
 }
 
 // The cycles that the bill by process gives to no tenant.
@@ -105,10 +170,6 @@ fn Statement.summary(self) -> Text {
 
   tenths = @unbilled().mul_div(1000, @busy, :half_even) else panic("a part is at most the whole")
   "{times}The bill by process leaves {tenths / 10}.{tenths % 10}% of the busy cycles billed to nobody.\n"
-}
-
-fn comparison(label: Str, by_cause: Int, by_process: Int) -> Row {
-  row([label], [by_cause, by_process, by_cause - by_process])
 }
 
 fn row(labels: [Str], amounts: [Int]) -> Row {
