@@ -1,6 +1,6 @@
 // A slow, plain version of the kernel, which goes one cycle at a time. It has no ledger, tags or
 // holds, and calls none of the real code, so that one slip can't be in both.
-import ./workload { Request, Setting, Step, Workload }
+import ./plans { Plan, Request, Step }
 
 pub data Charges {
   own: Int = 0,
@@ -37,7 +37,7 @@ type Signal = page(Requester, reader: Text) | batch(Parts) | packets(List<Int>)
 type Alarm = start(Size) | wake(Text) | disk(Signal) | packet(traffic: Size, number: Int) | flush
 
 data Machine {
-  workload: Workload,
+  plan: Plan,
   bills: Bills = Bills {},
   alarms: List<(Int, Alarm)> = [],
   tasks: Map<Text, List<Task>> = Map(),
@@ -51,16 +51,16 @@ data Machine {
   exited: List<Text> = [],
 }
 
-pub fn run_plainly(workload: Workload) -> Bills {
-  var machine = Machine { workload }
-  for at, process in workload.processes { machine.alarms.push((process.start, :start(at))) }
-  for at, traffic in workload.traffic { machine.alarms.push((traffic.start, :packet(at, 1))) }
+pub fn run_plainly(plan: Plan) -> Bills {
+  var machine = Machine { plan }
+  for at, process in plan.processes { machine.alarms.push((process.start, :start(at))) }
+  for at, traffic in plan.packets { machine.alarms.push((traffic.start, :packet(at, 1))) }
   while machine.tick() {}
   machine.bills
 }
 
 fn Machine.now(self) -> Int { @bills.busy + @bills.idle }
-fn Machine.setting(self, setting: Setting) -> Int { @workload.settings[Int(setting)] }
+fn Machine.setting(self, name: Str) -> Int { @plan.settings[name] }
 
 fn Machine.tick(edit self) -> Bool {
   while @alarms.find_min_by(((time, _)) => time) is some(at) and @alarms[at].0 <= @now() {
@@ -76,7 +76,7 @@ fn Machine.tick(edit self) -> Bool {
     @run_one_cycle(thread)
   } else if not @ready.is_empty() {
     thread = @ready.remove(0)
-    if thread != @last { @overhead("context switches", @setting(:switch)) }
+    if thread != @last { @overhead("context switches", @setting("switch")) }
     (@running, @last, @turn) = (thread, thread, 0)
   } else if not @alarms.is_empty() {
     @bills.idle += 1
@@ -90,23 +90,21 @@ fn Machine.tick(edit self) -> Bool {
 fn Machine.ring(edit self, time: Int, alarm: Alarm) {
   match alarm {
     :start(at) => {
-      process = @workload.processes[at]
-      who = Requester { payer: @workload.tenants[process.tenant], process: process.name }
-      for _ in 0..process.rounds {
-        @give_steps(process.name, who, @workload.scripts[process.script])
-      }
+      process = @plan.processes[at]
+      who = Requester { payer: process.tenant, process: process.name }
+      for _ in 0..process.rounds { @give_steps(process.name, who, process.steps) }
 
       @give(process.name, 0, :exit)
     }
     :wake(thread) => @ready.push(thread)
     :disk(signal) => @disk.push(signal)
     :packet(at, number) => {
-      traffic = @workload.traffic[at]
+      traffic = @plan.packets[at]
       @packets.push(traffic.port)
       if number < traffic.count { @alarms.push((time + traffic.gap, :packet(at, number + 1))) }
     }
     :flush => {
-      cycles = @setting(:flush) + @setting(:flush_page) * @dirty.sum(((_, pages)) => pages)
+      cycles = @setting("flush") + @setting("flush_page") * @dirty.sum(((_, pages)) => pages)
       @give("[flusher]", cycles, :flush(replace(edit @dirty, []), cycles))
     }
   }
@@ -122,7 +120,7 @@ fn Machine.give_steps(edit self, thread: Str, who: Requester, steps: [Step]) {
   for step in steps {
     cycles = match step {
       :work(n) => Int(n)
-      :call(_) | :send(_) => @setting(:message)
+      :call(_) | :send(_) => @setting("message")
       else => 0
     }
 
@@ -131,25 +129,24 @@ fn Machine.give_steps(edit self, thread: Str, who: Requester, steps: [Step]) {
 }
 
 fn Machine.ask(edit self, request: Request, who: Requester, caller: Text?) {
-  server = @workload.servers[request.server]
-  @give_steps(server, who, @workload.scripts[request.script])
-  @give(server, 0, :reply(caller))
+  @give_steps(request.server, who, @plan.requests[request])
+  @give(request.server, 0, :reply(caller))
 }
 
 fn Machine.interrupt(edit self, signal: Signal) {
-  @use(@setting(:interrupt))
+  @use(@setting("interrupt"))
   @give("[driver]", @time_to_identify(signal), :identify(signal))
 }
 
 fn Machine.time_to_identify(self, signal: Signal) -> Int {
-  @setting(:identify) * if signal is :packets(ports) { ports.size } else { 1 }
+  @setting("identify") * if signal is :packets(ports) { ports.size } else { 1 }
 }
 
 fn Machine.run_one_cycle(edit self, thread: Str) {
   task = @tasks[thread][0]
   if task.cycles > 0 {
-    if @turn >= @setting(:quantum) and not @ready.is_empty() {
-      @overhead("timer interrupts", @setting(:timer))
+    if @turn >= @setting("quantum") and not @ready.is_empty() {
+      @overhead("timer interrupts", @setting("timer"))
       @ready.push(thread)
       @running = none
       return
@@ -178,19 +175,19 @@ fn Machine.apply(edit self, thread: Str, effect: Effect) {
     :step(who, :call(request)) => @ask(request, who, thread)
     :step(who, :send(request)) => @ask(request, who, none)
     :step(who, :read_page) =>
-      @alarms.push((@now() + @setting(:disk_delay), :disk(:page(who, thread))))
+      @alarms.push((@now() + @setting("disk_delay"), :disk(:page(who, thread))))
     :step(who, :write_pages(pages)) => {
-      if @dirty.is_empty() { @alarms.push((@now() + @setting(:flush_delay), :flush)) }
+      if @dirty.is_empty() { @alarms.push((@now() + @setting("flush_delay"), :flush)) }
       @dirty.push((who, pages))
     }
     :exit => @exited.push(thread)
     :reply(some(caller)) => @ready.push(caller)
     :identify(signal) => {
-      @charge("interrupts", @setting(:interrupt) + @time_to_identify(signal), @deliver(signal))
+      @charge("interrupts", @setting("interrupt") + @time_to_identify(signal), @deliver(signal))
     }
     :flush(parts, cycles) => {
       @charge("flushes", cycles, parts)
-      @alarms.push((@now() + @setting(:disk_delay), :disk(:batch(parts))))
+      @alarms.push((@now() + @setting("disk_delay"), :disk(:batch(parts))))
     }
   }
 }
@@ -204,8 +201,8 @@ fn Machine.deliver(edit self, signal: Signal) -> Parts {
     }
     :batch(parts) => parts
     :packets(ports) => ports.map(port => {
-      listener = @workload.listeners.get(port) else return (Requester { payer: "stray packets" }, 1)
-      who = Requester { payer: @workload.tenants[listener.tenant] }
+      listener = @plan.ports.get(port) else return (Requester { payer: "stray packets" }, 1)
+      who = Requester { payer: listener.tenant }
       @ask(listener.request, who, none)
       (who, 1)
     })

@@ -1,0 +1,164 @@
+// Random workloads as their author means them, with everything called by its name. The plain kernel
+// runs the plan, and the real one its text, so the two share neither the parser nor its types.
+import random { Rng }
+
+pub data Request { server: Text, name: Text }
+
+pub type Step =
+  | work(Int)
+  | sleep(Int)
+  | call(Request)
+  | send(Request)
+  | read_page
+  | write_pages(Int)
+
+pub data Process { name: Text, tenant: Text, start: Int, rounds: Int, steps: List<Step> }
+pub data Port { tenant: Text, request: Request }
+pub data Packets { port: Int, count: Int, start: Int, gap: Int }
+
+pub data Plan {
+  settings: Map<Text, Int> = Map(),
+  tenants: List<Text> = [],
+  servers: List<Text> = [],
+  requests: Map<Request, List<Step>> = Map(),
+  processes: List<Process> = [],
+  ports: Map<Int, Port> = Map(),
+  packets: List<Packets> = [],
+  text: Text = "",  // The workload file that says all of this.
+}
+
+// Each setting's name, and the least and the most that it's given.
+const setting_ranges: List<(Text, Int, Int)> = [
+  ("quantum", 1, 9),
+  ("timer", 0, 8),
+  ("switch", 0, 8),
+  ("message", 0, 8),
+  ("interrupt", 0, 8),
+  ("identify", 0, 8),
+  ("disk_delay", 0, 149),
+  ("flush_delay", 0, 149),
+  ("flush", 0, 8),
+  ("flush_page", 0, 8),
+]
+
+const last_port = 5  // This one never has an owner, and the others may not.
+
+// A small, crowded workload, in which most things overlap or tie. Its declarations are mixed, so
+// that an owner is seldom the first or the latest one above.
+pub fn random_plan(seed: u32) -> Plan {
+  var rng = random.new(seed), plan = Plan {}
+  plan.add_tenant()
+  plan.add_server(edit rng)
+
+  var rest: List<Declaration> = [:tenant, :tenant, :server, :server, :port, :port, :port]
+  rest.grow_by(rng.below(6), :process)
+  rest.grow_by(rng.below(4), :packets)
+  for at in 0..setting_ranges.size { rest.push(:setting(at)) }
+  rng.shuffle(edit rest)
+  for declaration in rest {
+    match declaration {
+      :setting(at) => plan.add_setting(edit rng, at)
+      :tenant => plan.add_tenant()
+      :server => plan.add_server(edit rng)
+      :process => plan.add_process(edit rng)
+      :port => plan.add_port(edit rng)
+      :packets => plan.add_packets(edit rng)
+    }
+  }
+
+  plan
+}
+
+type Declaration = setting(Size) | tenant | server | process | port | packets
+
+fn pick<T: Copy>(edit rng: Rng, choices: [T]) -> T { choices[rng.below(choices.size)] }
+
+fn Plan.add_setting(edit self, edit rng: Rng, at: Size) {
+  (name, least, most) = setting_ranges[at]
+  @settings[name] = least + rng.below(most - least + 1)
+  @text.add("set {name} {@settings[name]}\n")
+}
+
+fn Plan.add_tenant(edit self) {
+  name = "t{@tenants.size}"
+  @text.add("tenant {name}\n")
+  @tenants.push(name)
+}
+
+// Every server's requests have the same names.
+fn Plan.add_server(edit self, edit rng: Rng) {
+  server = "s{@servers.size}"
+  above = @requests.keys()
+  @text.add("server {server}\n")
+  for name in ["r0", "r1"] {
+    @text.add("on {name}\n")
+    steps = @add_steps(edit rng, above)
+    @requests[Request { server, name }] = steps
+  }
+
+  @servers.push(server)
+}
+
+fn Plan.add_process(edit self, edit rng: Rng) {
+  name = "p{@processes.size}"
+  tenant = pick(edit rng, @tenants)
+  (start, rounds) = (rng.below(60), 1 + rng.below(3))
+  @text.add("process {name} of {tenant}")
+  @add_options(edit rng, [("at", start, 0), ("repeat", rounds, 1)])
+  steps = @add_steps(edit rng, @requests.keys())
+  @processes.push(Process { name, tenant, start, rounds, steps })
+}
+
+fn Plan.add_port(edit self, edit rng: Rng) {
+  free = List.filled_by(last_port - 1, at => at + 1).filter(port => not @ports.has(port))
+  number = pick(edit rng, free)
+  tenant = pick(edit rng, @tenants)
+  request = pick(edit rng, @requests.keys())
+  @text.add("port {number} of {tenant} to {request.server}.{request.name}\n")
+  @ports[number] = Port { tenant, request }
+}
+
+fn Plan.add_packets(edit self, edit rng: Rng) {
+  (count, port) = (1 + rng.below(4), 1 + rng.below(last_port))
+  (start, gap) = (rng.below(30), rng.below(12))
+  @text.add("packets {count} to {port}")
+  @add_options(edit rng, [("at", start, 0), ("every", gap, 0)])
+  @packets.push(Packets { port, count, start, gap })
+}
+
+// Ends a line with its options, in either order. One that has its default value is left out.
+fn Plan.add_options(edit self, edit rng: Rng, take options: List<(Text, Int, Int)>) {
+  rng.shuffle(edit options)
+  for (word, value, standard) in options {
+    if value != standard { @text.add(" {word} {value}") }
+  }
+
+  @text.add("\n")
+}
+
+fn Plan.add_steps(edit self, edit rng: Rng, requests: [Request]) -> List<Step> {
+  steps = List.filled_by(rng.below(5), _ => random_step(edit rng, requests))
+  for step in steps {
+    @text.add(match step {
+      :work(cycles) => "work {cycles}\n"
+      :sleep(cycles) => "sleep {cycles}\n"
+      :call(request) => "call {request.server}.{request.name}\n"
+      :send(request) => "send {request.server}.{request.name}\n"
+      :read_page => "read\n"
+      :write_pages(pages) => "write {pages}\n"
+    })
+  }
+
+  steps
+}
+
+fn random_step(edit rng: Rng, requests: [Request]) -> Step {
+  match rng.below(if requests.is_empty() { 4 } else { 6 }) {
+    0 => :work(rng.below(25))
+    1 => :sleep(rng.below(25))
+    2 => :read_page
+    3 => :write_pages(1 + rng.below(5))
+    4 => :call(pick(edit rng, requests))
+    else => :send(pick(edit rng, requests))
+  }
+}
