@@ -3,6 +3,7 @@ import ./kernel
 import ./ledger { ClockOverflow }
 import ./parser { parse }
 import ./plain_kernel { Bills, Charges, run_plainly }
+import ./plain_statement { plain_statement }
 import ./plans { random_plan }
 import ./statement { Statement }
 import ./workload { Setting, Workload }
@@ -30,6 +31,13 @@ fn bills_in(statement: Statement) -> Bills {
 test "both bills agree with the plain kernel's, to the cycle" (seed: u32) {
   plan = random_plan(seed)
   expect bills_in(kernel.run(parse(plan.text))) == run_plainly(plan)
+}
+
+test "every name and number that's printed agrees with the plain kernel's" (seed: u32) {
+  plan = random_plan(seed)
+  printed = kernel.run(parse(plan.text)).text()
+  expect printed.lines().map(line => line.words().list().join(" "))
+    == plain_statement(plan, run_plainly(plan))
 }
 
 test "neighbors don't change what a tenant pays for its processes and requests" (seed: u32) {
