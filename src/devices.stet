@@ -45,6 +45,9 @@ fn Kernel.next_interrupt(edit self) -> Cause? {
 // Runs an interrupt's handler, on top of whatever thread is running. That thread is seldom the
 // owner, so the time is held, and the hold goes on to the driver as its message's tag.
 fn Kernel.interrupt(edit self, take cause: Cause) {
+  proved require @tracks_holds()
+  claim if succeeds { @tracks_holds() }
+
   tag = Tag.hold(@ledger.open_hold())
   @spend(tag, @workload.get(:interrupt))
   @post(@daemons[Int(Daemon.driver)], Message { tag, job: :identify(cause) })
@@ -59,6 +62,9 @@ fn Kernel.cost_to_identify(self, cause: Cause) -> Cycles {
 
 // The driver has now spent the time that it takes to find an interrupt's owners.
 fn Kernel.identify(edit self, hold: HoldId, take cause: Cause) {
+  proved require @tracks_holds_but(1)
+  claim @tracks_holds()
+
   match take cause {
     :page_read(reader, container) => {
       @ledger.settle(hold, :interrupt, [Contribution { container, weight: 1 }])
@@ -66,7 +72,13 @@ fn Kernel.identify(edit self, hold: HoldId, take cause: Cause) {
     }
     :batch_written(writers) => @ledger.settle(hold, :interrupt, writers)
     :packets(count) => {
-      owners = List.filled_by(count, _ => Contribution { container: @route_packet(), weight: 1 })
+      var owners = List<Contribution>()
+      for _ in 0..count {
+        invariant @tracks_holds_but(1)
+
+        owners.push(Contribution { container: @route_packet(), weight: 1 })
+      }
+
       @ledger.settle(hold, :interrupt, owners)
     }
   }
@@ -74,6 +86,9 @@ fn Kernel.identify(edit self, hold: HoldId, take cause: Cause) {
 
 // Sends the oldest packet to the server that listens on its port, and returns its owner.
 fn Kernel.route_packet(edit self) -> ContainerId {
+  proved require @tracks_holds_but(1)
+  claim @tracks_holds_but(1)
+
   port = @network.ring.pop_front() else panic("a reported packet is in the ring")
   socket = @network.sockets.get(port) else return @overhead[Int(Overhead.stray)]
   @send(socket.request, socket.container, caller: none)

@@ -1,6 +1,6 @@
 // A simulated kernel with one processor. Its threads take turns, and each works through an inbox of
 // messages. Every message has a billing tag, which the thread takes on while it handles it.
-part devices, writeback
+part devices, holds, writeback
 
 import ./ledger {
   AccountId, ClockOverflow, ContainerId, Contribution, HoldId, Ledger, ProcessId, Tag,
@@ -22,7 +22,13 @@ type Daemon = driver | flusher
 
 type ThreadId = index of Kernel.threads
 
-data Message { tag: Tag, job: Job }
+type Message { tag: Tag, job: Job }
+  // A script runs for a known owner, and the kernel's own jobs run under a hold.
+  claim match @job {
+    :program(_, _) => @tag is :charge(_, :own)
+    :request(_, _) => @tag is :charge(_, :served)
+    :identify(_) | :flush(_, _) => @tag is :hold(_)
+  }
 
 type Job =
   | program(ScriptId, rounds: Count)            // a process's whole life, which ends with its exit
@@ -66,18 +72,25 @@ type Kernel {
 // Runs a workload until there's nothing left to do.
 pub fn run(workload: Workload) -> Statement {
   var kernel = boot(workload)
-  while kernel.advance() {}
+  while kernel.advance() {
+    invariant kernel.tracks_holds()
+  }
+
   Statement.of(kernel.ledger)
 }
 
 fn boot(workload: Workload) -> Kernel {
+  claim result.tracks_holds()
+
   var books = Ledger.new()
   tenants = workload.tenants.map(name => books.add_account(name, :tenant))
   overhead = Overhead.all.map(kind => books.add_container(books.add_account(kind.label, :overhead)))
   own_process = books.add_process("[kernel]", none)
   var kernel = Kernel { workload, ledger: books, overhead, own_process }
 
-  for process in workload.processes {
+  for done, process in workload.processes {
+    invariant kernel.threads.size == done and kernel.has_not_started()
+
     account = tenants[Int(process.tenant)]
     container = kernel.ledger.add_container(account)
     job = Job.program(process.script, process.rounds)
@@ -89,14 +102,38 @@ fn boot(workload: Workload) -> Kernel {
   }
 
   for port, listener in workload.listeners {
+    invariant kernel.has_not_started()
+
     container = kernel.ledger.add_container(tenants[Int(listener.tenant)])
     kernel.network.sockets[port] = Socket { container, request: listener.request }
   }
 
-  for traffic in workload.traffic { kernel.timeline.add(traffic.start, :packet(traffic)) }
-  kernel.servers = workload.servers.map(name => kernel.add_thread(name, billed_to: none))
-  kernel.daemons = Daemon.all.map(daemon => kernel.add_thread("[{daemon.name}]", billed_to: none))
+  for traffic in workload.traffic {
+    invariant kernel.has_not_started()
+
+    kernel.timeline.add(traffic.start, :packet(traffic))
+  }
+
+  kernel.servers = kernel.add_shared_threads(workload.servers)
+  kernel.daemons = kernel.add_shared_threads(Daemon.all.map(daemon => "[{daemon.name}]"))
   kernel
+}
+
+fn Kernel.add_shared_threads(edit self, names: [Text]) -> List<ThreadId> {
+  proved require @has_not_started()
+
+  claim @has_not_started() and @threads.size == old @threads.size + names.size
+  claim result.size == names.size and every at, id in result { Int(id) == old @threads.size + at }
+
+  var ids = List<ThreadId>()
+  for done, name in names {
+    invariant @has_not_started() and @threads.size == old @threads.size + done
+    invariant ids.size == done and every at, id in ids { Int(id) == old @threads.size + at }
+
+    ids.push(@add_thread(name, billed_to: none))
+  }
+
+  ids
 }
 
 fn Kernel.add_thread(edit self, name: Str, billed_to: AccountId?) -> ThreadId {
@@ -106,7 +143,15 @@ fn Kernel.add_thread(edit self, name: Str, billed_to: AccountId?) -> ThreadId {
 
 // Does the most urgent thing that there is to do. Returns false if there's none, now or later.
 fn Kernel.advance(edit self) -> Bool {
-  while @timeline.pop_due(@ledger.now) is some(event) { @handle(event) }
+  proved require @tracks_holds()
+  claim if succeeds { @tracks_holds() }
+  claim if succeeds and not result { @ledger.holds.size() == 0 }
+
+  while @timeline.pop_due(@ledger.now) is some(event) {
+    invariant @tracks_holds()
+
+    @handle(event)
+  }
 
   if @next_interrupt() is some(cause) {
     @interrupt(cause)
@@ -124,6 +169,9 @@ fn Kernel.advance(edit self) -> Bool {
 }
 
 fn Kernel.handle(edit self, take event: Event) {
+  proved require @tracks_holds(), spares_daemons(@workload, [event])
+  claim if succeeds { @tracks_holds() }
+
   match take event {
     :deliver(thread, message) => @post(thread, message)
     :wake(thread) => @ready.push_back(thread)
@@ -149,6 +197,9 @@ fn Kernel.dispatch(edit self, thread: ThreadId) {
 // Runs a thread until its step is done, an event is due or its turn is over. The timer is off while
 // no other thread is ready.
 fn Kernel.run_thread(edit self, thread: ThreadId) {
+  proved require @tracks_holds(), @running == thread
+  claim if succeeds { @tracks_holds() }
+
   needed = @step_cost(thread) - @threads[thread].spent
   var burst: Cycles = needed
   if not @ready.is_empty() {
@@ -213,6 +264,9 @@ fn Kernel.cost_to_finish(self, job: Job) -> Cycles {
 
 // Carries out a step whose cycles have all been spent.
 fn Kernel.finish_step(edit self, thread: ThreadId) {
+  proved require @tracks_holds(), @running == thread
+  claim if succeeds { @tracks_holds() }
+
   step = @next_step(thread) else return @finish_job(thread)
   @threads[thread].step += 1
   match step {
@@ -259,6 +313,9 @@ fn Kernel.repeat_if_due(edit self, id: ThreadId) {
 }
 
 fn Kernel.finish_job(edit self, id: ThreadId) {
+  proved require @tracks_holds(), @running == id
+  claim if succeeds { @tracks_holds() }
+
   edit thread = @threads[id]
   message = thread.inbox.pop_front() else panic("a running thread has a message")
   thread.step = 0

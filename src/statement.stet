@@ -15,6 +15,7 @@ pub type Statement {
 
 pub fn Statement.of(ledger: Ledger) -> Statement {
   require ledger.holds.values.is_empty()
+  proved require ledger.holds.values.is_empty()
 
   claim result.accounts == ledger.accounts and result.processes == ledger.processes
   claim result.busy + result.idle == ledger.now and result.idle == ledger.idle

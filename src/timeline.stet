@@ -5,9 +5,14 @@ data Entry<T> { time: Cycles, order: Int, event: T }
 
 pub type Timeline<T> { entries: Heap<Entry<T>> = Heap(), added: Int = 0 }
 
+// They're in no particular order here.
+pub spec fn Timeline.events(self) -> [T] { @entries.items().map(entry => entry.event) }
+
 pub fn Timeline.new<T>() -> Timeline<T> { Timeline<T> {} }
 
 pub fn Timeline.add(edit self, time: Cycles, take event: T) {
+  claim is_permutation(@events(), (old self).events() + [event])
+
   @entries.push(Entry { time, order: @added, event }, (a, b) => a.is_before(b))
   @added += 1
 }
@@ -16,6 +21,11 @@ pub fn Timeline.next_time(self) -> Cycles? { @entries.peek()?.time }
 
 // Removes the next event, if its time has come.
 pub fn Timeline.pop_due(edit self, now: Cycles) -> T? {
+  claim match result {
+    some(event) => is_permutation((old self).events(), @events() + [event])
+    none => identical(self, old self)
+  }
+
   if try @next_time() > now { return none }
   entry = try @entries.pop((a, b) => a.is_before(b))
   take entry.event
