@@ -1,7 +1,7 @@
 // Reads a workload file, whose format is in README.md. Every name is declared before it's used.
 import ./workload {
   Listener, PortNumber, Process, Request, ScriptId, ServerId, Setting, Step, TenantId, Traffic,
-  Workload,
+  Workload, asks_below, has_no_circle,
 }
 
 pub data InvalidLine { line_number: Int, message: Text }
@@ -34,8 +34,15 @@ type Parser {
   server: ServerId? = none,              // The server that an `on` would be added to.
   script: ScriptId? = none,              // The script that a step would be added to.
 }
+  claim has_no_circle(@workload.scripts)
+  claim every _, request in @requests { Int(request.script) < @workload.scripts.size }
+  claim if @script is some(open) {
+    every _, request in @requests { request.script < open or @server == request.server }
+  }
 
 pub fn parse(input: [u8]) -> Workload {
+  claim if succeeds { has_no_circle(result.scripts) }
+
   var parser = Parser {}, line_number = 0
   text = input.strip_prefix("\u{feff}") else input
   for line in text.split('\n') {
@@ -105,6 +112,8 @@ fn Parser.add_process(edit self, name: Str, owner: Str, options: [Str]) {
 }
 
 fn Parser.add_server(edit self, name: Str) {
+  proved require @script is none
+
   check_name(name, is_taken: @process_names.has(name))
   @process_names.add(name)
   @workload.servers.push(name)
@@ -144,6 +153,8 @@ fn Parser.begin_script(edit self) -> ScriptId {
 }
 
 fn Parser.add_step(edit self, step: Step) {
+  proved require if @script is some(open) { asks_below(step, Int(open)) }
+
   script = @script else fail mistake("a step has to follow a process or an 'on'")
   @workload.scripts[script].push(step)
 }

@@ -52,3 +52,14 @@ pub data Workload {
 }
 
 pub fn Workload.get(self, setting: Setting) -> Cycles { @settings[Int(setting)] }
+
+// Whether each script only asks for those before it, so that no request can lead back to itself.
+pub spec fn has_no_circle(scripts: [List<Step>]) -> Bool {
+  every script, steps in scripts {
+    every step in steps { asks_below(step, script) }
+  }
+}
+
+pub spec fn asks_below(step: Step, script: Int) -> Bool {
+  if step is :call(request) | :send(request) { Int(request.script) < script }
+}
