@@ -15,28 +15,35 @@ data Network {
   unreported: Size = 0,               // How many of those have come since the last interrupt.
 }
 
-fn Kernel.start_read(edit self, reader: ThreadId) {
-  @start_disk(:page_read(reader, @requester(reader)))
-  @running = none
-}
-
 // The disk works on any number of requests at once, and each takes the same time.
 fn Kernel.start_disk(edit self, take cause: Cause) {
-  @timeline.add(@ledger.after(@workload.get(:disk_delay)), :disk_done(cause))
+  @schedule(@ledger.after(@workload.get(:disk_delay)), :disk_done(cause))
 }
 
 // Packets keep to their own schedule, however late the kernel is in noticing them.
 fn Kernel.receive(edit self, traffic: Traffic) {
+  proved require @is_in_order()
+  claim if succeeds {
+    takes_on(old self, self, meter => traffic_demand(@workload, traffic, meter))
+  }
+
   @network.ring.push_back(traffic.port)
   @network.unreported += 1
   if traffic.count > 1 {
     start = traffic.start.checked_add(traffic.gap) else fail ClockOverflow {}
-    @timeline.add(start, :packet(Traffic { ..traffic, start, count: traffic.count - 1 }))
+    @schedule(start, :packet(Traffic { ..traffic, start, count: traffic.count - 1 }))
   }
 }
 
 // The disk comes first. One interrupt reports all the packets that are waiting.
 fn Kernel.next_interrupt(edit self) -> Cause? {
+  proved require @is_in_order()
+  claim hands_over(old self, self, meter => if result is some(cause) {
+    in_cause(@workload, cause, meter)
+  } else {
+    0
+  })
+
   if @finished_on_disk.pop_front() is some(cause) { return cause }
   if @network.unreported == 0 { return none }
   :packets(replace(edit @network.unreported, 0))
@@ -45,7 +52,11 @@ fn Kernel.next_interrupt(edit self) -> Cause? {
 // Runs an interrupt's handler, on top of whatever thread is running. That thread is seldom the
 // owner, so the time is held, and the hold goes on to the driver as its message's tag.
 fn Kernel.interrupt(edit self, take cause: Cause) {
-  proved require @tracks_holds()
+  proved require @is_in_order(), @tracks_holds()
+  claim if succeeds {
+    takes_on(old self, self, meter => in_cause(@workload, cause, meter))
+  }
+
   claim if succeeds { @tracks_holds() }
 
   tag = Tag.hold(@ledger.open_hold())
@@ -62,7 +73,8 @@ fn Kernel.cost_to_identify(self, cause: Cause) -> Cycles {
 
 // The driver has now spent the time that it takes to find an interrupt's owners.
 fn Kernel.identify(edit self, hold: HoldId, take cause: Cause) {
-  proved require @tracks_holds_but(1)
+  proved require @is_in_order(), @tracks_holds_but(1)
+  claim takes_on(old self, self, meter => in_cause(@workload, cause, meter))
   claim @tracks_holds()
 
   match take cause {
@@ -75,6 +87,11 @@ fn Kernel.identify(edit self, hold: HoldId, take cause: Cause) {
       var owners = List<Contribution>()
       for _ in 0..count {
         invariant @tracks_holds_but(1)
+        invariant hands_over(old self, self, meter => if meter.activity is :interrupt {
+          weight_in(@workload, owners, meter)
+        } else {
+          0
+        })
 
         owners.push(Contribution { container: @route_packet(), weight: 1 })
       }
@@ -86,7 +103,12 @@ fn Kernel.identify(edit self, hold: HoldId, take cause: Cause) {
 
 // Sends the oldest packet to the server that listens on its port, and returns its owner.
 fn Kernel.route_packet(edit self) -> ContainerId {
-  proved require @tracks_holds_but(1)
+  proved require @is_in_order(), @tracks_holds_but(1)
+  claim hands_over(
+    old self,
+    self,
+    meter => Int(meter.activity is :interrupt and is_for(@workload, result, meter)),
+  )
   claim @tracks_holds_but(1)
 
   port = @network.ring.pop_front() else panic("a reported packet is in the ring")

@@ -46,7 +46,7 @@ spec fn spares_daemons(workload: Workload, events: [Event]) -> Bool {
 spec fn Kernel.has_not_started(self) -> Bool {
   @ledger.holds.size() == 0
     and spares_daemons(@workload, @timeline.events())
-    and every thread in @threads { thread.inbox.is_empty() }
+    and every thread in @threads { thread.inbox.is_empty() and is_in_place(@workload, thread) }
 }
 
 spec fn Kernel.is_scheduled(self, id: ThreadId) -> Bool {

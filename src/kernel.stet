@@ -1,14 +1,21 @@
 // A simulated kernel with one processor. Its threads take turns, and each works through an inbox of
 // messages. Every message has a billing tag, which the thread takes on while it handles it.
-part devices, holds, writeback
+part audit, devices, holds, writeback
 
+import ./demand {
+  Meter, charges_what_is_caused, cycles_of, demand, divides_by_what_is_caused, packet_demand,
+  process_demand, script_demand, steps_demand, steps_of, traffic_demand,
+}
 import ./ledger {
-  AccountId, ClockOverflow, ContainerId, Contribution, HoldId, Ledger, ProcessId, Tag,
+  Account, AccountId, Batch, ClockOverflow, Container, ContainerId, Contribution, HoldId, Ledger,
+  ProcessId, Tag, weight_of,
 }
 import ./split { Cycles, Weight }
 import ./statement { Statement }
 import ./timeline { Timeline }
-import ./workload { Count, PortNumber, Request, ScriptId, Step, Traffic, Workload }
+import ./workload {
+  Count, PortNumber, Process, Request, ScriptId, Step, TenantId, Traffic, Workload, has_no_circle,
+}
 
 // The cycles that no tenant pays for. Nothing else is ever charged as overhead.
 table Overhead | label: Str {
@@ -69,49 +76,142 @@ type Kernel {
   dirty: DirtyPages = DirtyPages {},
 }
 
-// Runs a workload until there's nothing left to do.
 pub fn run(workload: Workload) -> Statement {
+  proved require has_no_circle(workload.scripts)
+
+  claim if succeeds { charges_what_is_caused(workload, result.accounts) }
+
+  Statement.of(run_to_end(workload))
+}
+
+// Runs a workload until there's nothing left to do.
+fn run_to_end(workload: Workload) -> Ledger {
+  proved require has_no_circle(workload.scripts)
+
+  claim if succeeds { result.holds.size() == 0 }
+  claim if succeeds { charges_what_is_caused(workload, result.accounts) }
+  claim if succeeds { divides_by_what_is_caused(workload, result) }
+
   var kernel = boot(workload)
   while kernel.advance() {
-    invariant kernel.tracks_holds()
+    invariant kernel.tracks_holds() and kernel.is_in_order()
+    invariant every meter: Meter { kernel.accounted(meter) == demand(workload, meter) }
   }
 
-  Statement.of(kernel.ledger)
+  if not kernel.is_drained() { panic("a run doesn't end while work is waiting") }
+  proof settled_in_full(kernel)
+  take kernel.ledger
+}
+
+fn Kernel.is_drained(self) -> Bool {
+  @threads.all(thread => thread.inbox.is_empty())
+    and @network.ring.is_empty()
+    and @dirty.by_writer.is_empty()
+}
+
+// A kernel that has its accounts, and nothing to do yet.
+fn Kernel.new(workload: Workload) -> Kernel {
+  claim identical(result.workload, workload)
+    and result.has_not_started()
+    and result.threads.is_empty()
+    and result.network.sockets.is_empty()
+  claim result.has_right_owners() and result.ledger.containers.size == Overhead.all.size
+  claim every meter: Meter { result.accounted(meter) == 0 }
+
+  var books = Ledger.new(), overhead = List<ContainerId>()
+  for done, name in workload.tenants {
+    invariant books.accounts.size == done and every account in books.accounts { account.total == 0 }
+    invariant begins_with_tenants(workload.tenants[..done], books.accounts)
+
+    _ = books.add_account(name, :tenant)
+  }
+
+  for done, kind in Overhead.all {
+    invariant begins_with_tenants(workload.tenants, books.accounts)
+      and every account in books.accounts { account.total == 0 }
+    invariant books.containers.size == done and has_right_accounts(workload, books.containers)
+    invariant every container in overhead { Int(container) < done }
+
+    overhead.push(books.add_container(books.add_account(kind.label, :overhead)))
+  }
+
+  own_process = books.add_process("[kernel]", none)
+  Kernel { workload, ledger: books, overhead, own_process }
+}
+
+fn Kernel.account_of(self, tenant: TenantId) -> AccountId {
+  require Int(tenant) < @workload.tenants.size
+
+  AccountId.at(@ledger.accounts, Int(tenant))
+}
+
+fn Kernel.add_program(edit self, process: Process) {
+  proved require @has_not_started(), @has_right_owners(), @threads.size < @workload.processes.size
+  proved require tenant_of(@workload, @ledger.containers.size) == Int(process.tenant)
+
+  claim @has_not_started() and @has_right_owners()
+  claim @threads.size == old @threads.size + 1
+    and @ledger.containers.size == old @ledger.containers.size + 1
+  claim every meter: Meter {
+    @accounted(meter) == (old self).accounted(meter) + process_demand(@workload, process, meter)
+  }
+
+  account = @account_of(process.tenant)
+  tag = Tag.charge(@ledger.add_container(account), :own)
+  thread = @add_thread(process.name, billed_to: account)
+  @schedule(process.start, :deliver(thread, Message {
+    tag,
+    job: :program(process.script, process.rounds),
+  }))
+}
+
+fn Kernel.open_sockets(edit self) {
+  proved require @has_right_owners(), @network.sockets.is_empty()
+  proved require @ledger.containers.size == Overhead.all.size + @workload.processes.size
+
+  claim @has_right_owners() and has_right_sockets(@workload, @network.sockets)
+
+  listeners = @workload.listeners.entry_list()
+  for done, listener in listeners {
+    invariant @has_right_owners() and @ledger.containers.size == old @ledger.containers.size + done
+    invariant every each in listeners[..done] { @network.sockets.has(each.key) }
+    invariant every port, socket in @network.sockets { is_socket_for(@workload, port, socket) }
+
+    container = @ledger.add_container(@account_of(listener.value.tenant))
+    @network.sockets[listener.key] = Socket { container, request: listener.value.request }
+  }
 }
 
 fn boot(workload: Workload) -> Kernel {
-  claim result.tracks_holds()
+  proved require has_no_circle(workload.scripts)
 
-  var books = Ledger.new()
-  tenants = workload.tenants.map(name => books.add_account(name, :tenant))
-  overhead = Overhead.all.map(kind => books.add_container(books.add_account(kind.label, :overhead)))
-  own_process = books.add_process("[kernel]", none)
-  var kernel = Kernel { workload, ledger: books, overhead, own_process }
+  claim identical(result.workload, workload) and result.tracks_holds() and result.is_in_order()
+  claim every meter: Meter { result.accounted(meter) == demand(workload, meter) }
 
+  var kernel = Kernel.new(workload)
   for done, process in workload.processes {
-    invariant kernel.threads.size == done and kernel.has_not_started()
+    invariant kernel.has_not_started() and kernel.has_right_owners()
+    invariant kernel.threads.size == done
+      and kernel.ledger.containers.size == Overhead.all.size + done
+    invariant every meter: Meter {
+      kernel.accounted(meter)
+        == workload.processes[..done].sum(each => process_demand(workload, each, meter))
+    }
 
-    account = tenants[Int(process.tenant)]
-    container = kernel.ledger.add_container(account)
-    job = Job.program(process.script, process.rounds)
-    thread = kernel.add_thread(process.name, billed_to: account)
-    kernel.timeline.add(process.start, :deliver(thread, Message {
-      tag: :charge(container, :own),
-      job,
-    }))
+    kernel.add_program(process)
   }
 
-  for port, listener in workload.listeners {
+  kernel.open_sockets()
+  spec before = kernel
+  for done, traffic in workload.traffic {
     invariant kernel.has_not_started()
+    invariant every meter: Meter {
+      kernel.accounted(meter)
+        == before.accounted(meter)
+          + workload.traffic[..done].sum(each => traffic_demand(workload, each, meter))
+    }
 
-    container = kernel.ledger.add_container(tenants[Int(listener.tenant)])
-    kernel.network.sockets[port] = Socket { container, request: listener.request }
-  }
-
-  for traffic in workload.traffic {
-    invariant kernel.has_not_started()
-
-    kernel.timeline.add(traffic.start, :packet(traffic))
+    kernel.schedule(traffic.start, :packet(traffic))
   }
 
   kernel.servers = kernel.add_shared_threads(workload.servers)
@@ -123,11 +223,13 @@ fn Kernel.add_shared_threads(edit self, names: [Text]) -> List<ThreadId> {
   proved require @has_not_started()
 
   claim @has_not_started() and @threads.size == old @threads.size + names.size
+  claim every meter: Meter { @accounted(meter) == (old self).accounted(meter) }
   claim result.size == names.size and every at, id in result { Int(id) == old @threads.size + at }
 
   var ids = List<ThreadId>()
   for done, name in names {
     invariant @has_not_started() and @threads.size == old @threads.size + done
+    invariant every meter: Meter { @accounted(meter) == (old self).accounted(meter) }
     invariant ids.size == done and every at, id in ids { Int(id) == old @threads.size + at }
 
     ids.push(@add_thread(name, billed_to: none))
@@ -137,18 +239,24 @@ fn Kernel.add_shared_threads(edit self, names: [Text]) -> List<ThreadId> {
 }
 
 fn Kernel.add_thread(edit self, name: Str, billed_to: AccountId?) -> ThreadId {
+  claim every meter: Meter { @accounted(meter) == (old self).accounted(meter) }
+
   @threads.push(Thread { process: @ledger.add_process(name, billed_to) })
   ThreadId.at(@threads, @threads.size - 1)
 }
 
 // Does the most urgent thing that there is to do. Returns false if there's none, now or later.
 fn Kernel.advance(edit self) -> Bool {
-  proved require @tracks_holds()
+  proved require @is_in_order(), @tracks_holds()
+  claim if succeeds { keeps_books(old self, self) }
   claim if succeeds { @tracks_holds() }
-  claim if succeeds and not result { @ledger.holds.size() == 0 }
+  claim if succeeds and not result {
+    @ledger.holds.size() == 0 and @timeline.events().is_empty() and @finished_on_disk.is_empty()
+  }
 
   while @timeline.pop_due(@ledger.now) is some(event) {
     invariant @tracks_holds()
+    invariant keeps_books(old self, self)
 
     @handle(event)
   }
@@ -169,7 +277,11 @@ fn Kernel.advance(edit self) -> Bool {
 }
 
 fn Kernel.handle(edit self, take event: Event) {
-  proved require @tracks_holds(), spares_daemons(@workload, [event])
+  proved require @is_in_order(), @tracks_holds(), spares_daemons(@workload, [event])
+  claim if succeeds {
+    takes_on(old self, self, meter => in_event(@workload, event, meter))
+  }
+
   claim if succeeds { @tracks_holds() }
 
   match take event {
@@ -183,6 +295,9 @@ fn Kernel.handle(edit self, take event: Event) {
 
 // A thread whose inbox isn't empty is already running, ready or waiting for something else.
 fn Kernel.post(edit self, thread: ThreadId, take message: Message) {
+  proved require @is_in_order()
+  claim takes_on(old self, self, meter => in_message(@workload, message, meter))
+
   if @threads[thread].inbox.is_empty() { @ready.push_back(thread) }
   @threads[thread].inbox.push_back(message)
 }
@@ -197,7 +312,8 @@ fn Kernel.dispatch(edit self, thread: ThreadId) {
 // Runs a thread until its step is done, an event is due or its turn is over. The timer is off while
 // no other thread is ready.
 fn Kernel.run_thread(edit self, thread: ThreadId) {
-  proved require @tracks_holds(), @running == thread
+  proved require @is_in_order(), @tracks_holds(), @running == thread
+  claim if succeeds { keeps_books(old self, self) }
   claim if succeeds { @tracks_holds() }
 
   needed = @step_cost(thread) - @threads[thread].spent
@@ -208,14 +324,18 @@ fn Kernel.run_thread(edit self, thread: ThreadId) {
   }
 
   if @timeline.next_time() is some(time) { burst = min(burst, time - @ledger.now) }
-  @spend(@threads[thread].inbox[0].tag, burst)
-  @turn_left -= min(burst, @turn_left)
-  if burst < needed {
-    @threads[thread].spent += burst
-  } else {
-    @threads[thread].spent = 0
-    @finish_step(thread)
-  }
+  @work(thread, burst)
+  if burst == needed { @finish_step(thread) }
+}
+
+// Spends cycles on a thread's step, under the tag of the message that it's handling.
+fn Kernel.work(edit self, thread: ThreadId, cycles: Cycles) {
+  proved require @is_in_order()
+  claim if succeeds { keeps_books(old self, self) }
+
+  @spend(@threads[thread].inbox[0].tag, cycles)
+  @threads[thread].spent += cycles
+  @turn_left -= min(cycles, @turn_left)
 }
 
 fn Kernel.preempt(edit self, thread: ThreadId) {
@@ -227,6 +347,8 @@ fn Kernel.preempt(edit self, thread: ThreadId) {
 // Spends cycles under a tag. The bill by process gives them to whichever thread is on the
 // processor, even if it was only interrupted.
 fn Kernel.spend(edit self, tag: Tag, cycles: Cycles) {
+  proved require tag is not :charge(_, :interrupt | :flush)
+
   @ledger.set_process(
     if @running is some(thread) { @threads[thread].process } else { @own_process }
   )
@@ -264,27 +386,41 @@ fn Kernel.cost_to_finish(self, job: Job) -> Cycles {
 
 // Carries out a step whose cycles have all been spent.
 fn Kernel.finish_step(edit self, thread: ThreadId) {
-  proved require @tracks_holds(), @running == thread
+  proved require @is_step_paid(thread)
+  proved require @is_in_order(), @tracks_holds(), @running == thread
+  claim if succeeds { keeps_books(old self, self) }
   claim if succeeds { @tracks_holds() }
 
   step = @next_step(thread) else return @finish_job(thread)
-  @threads[thread].step += 1
-  match step {
-    :work(_) => {}
-    :sleep(cycles) => {
-      @timeline.add(@ledger.after(cycles), :wake(thread))
-      @running = none
-    }
-    :call(request) => {
-      @send(request, @requester(thread), caller: thread)
-      @running = none
-    }
-    :send(request) => @send(request, @requester(thread), caller: none)
-    :read_page => @start_read(thread)
-    :write_pages(pages) => @write(@requester(thread), pages)
+  requester = @requester(thread)
+  @move_on(thread)
+  @carry_out(step, thread, requester)
+}
+
+fn Kernel.carry_out(edit self, step: Step, thread: ThreadId, requester: ContainerId) {
+  proved require @is_in_order()
+  claim if succeeds {
+    takes_on(old self, self, meter => in_step(@workload, step, requester, meter))
   }
 
-  @repeat_if_due(thread)
+  match step {
+    :work(_) => {}
+    :sleep(cycles) => @schedule(@ledger.after(cycles), :wake(thread))
+    :call(request) => @send(request, requester, caller: thread)
+    :send(request) => @send(request, requester, caller: none)
+    :read_page => @start_disk(:page_read(thread, requester))
+    :write_pages(pages) => @write(requester, pages)
+  }
+
+  if step is :sleep(_) | :call(_) | :read_page { @running = none }
+}
+
+fn Kernel.schedule(edit self, time: Cycles, take event: Event) {
+  claim every meter: Meter {
+    @accounted(meter) == (old self).accounted(meter) + in_event(@workload, event, meter)
+  }
+
+  @timeline.add(time, event)
 }
 
 // The container that a thread's script is running for. In a server, it came with the request.
@@ -298,13 +434,24 @@ fn container_in(tag: Tag) -> ContainerId {
 }
 
 fn Kernel.send(edit self, request: Request, container: ContainerId, caller: ThreadId?) {
+  proved require @is_in_order()
+  claim takes_on(old self, self, meter => in_step(@workload, :send(request), container, meter))
+
   message = Message { tag: :charge(container, :served), job: :request(request.script, caller) }
   @post(@servers[Int(request.server)], message)
 }
 
-// Takes a process that has finished a round back to its first step, unless that was its last.
-fn Kernel.repeat_if_due(edit self, id: ThreadId) {
+// Goes to the next step, or back to the first if a process has another round to run.
+fn Kernel.move_on(edit self, id: ThreadId) {
+  proved require @is_in_order(), @step_of(id) is not none, @is_step_paid(id)
+  claim if (old self).step_of(id) is some(step)
+      and (old self).message_of(id)?.tag is some(:charge(requester, _)) {
+    hands_over(old self, self, meter => in_step(@workload, step, requester, meter))
+  }
+
   edit thread = @threads[id]
+  thread.step += 1
+  thread.spent = 0
   :program(script, rounds) = thread.inbox[0].job else return
   if thread.step == @workload.scripts[script].size and thread.round + 1 < rounds {
     thread.round += 1
@@ -313,17 +460,33 @@ fn Kernel.repeat_if_due(edit self, id: ThreadId) {
 }
 
 fn Kernel.finish_job(edit self, id: ThreadId) {
-  proved require @tracks_holds(), @running == id
+  proved require @is_step_paid(id), @step_of(id) is none
+  proved require @is_in_order(), @tracks_holds(), @running == id
+  claim if succeeds { keeps_books(old self, self) }
   claim if succeeds { @tracks_holds() }
 
-  edit thread = @threads[id]
-  message = thread.inbox.pop_front() else panic("a running thread has a message")
-  thread.step = 0
-  if thread.inbox.is_empty() { @running = none }
+  message = @take_message(id)
   match take message.job {
     :program(_, _) => @ledger.note_exit(container_in(message.tag))
     :request(_, caller) => if caller is some(waiting) { @ready.push_back(waiting) }
     :identify(cause) => @identify(hold_in(message.tag), cause)
     :flush(writers, _) => @finish_flush(hold_in(message.tag), writers)
   }
+}
+
+// Removes the message that a thread has finished with.
+fn Kernel.take_message(edit self, id: ThreadId) -> Message {
+  proved require @is_step_paid(id), @step_of(id) is none
+  proved require @is_in_order()
+  claim hands_over(old self, self, meter => if result.tag is :hold(_) {
+    in_message(@workload, result, meter)
+  } else {
+    0
+  })
+
+  edit thread = @threads[id]
+  message = thread.inbox.pop_front() else panic("a running thread has a message")
+  (thread.round, thread.step, thread.spent) = (0, 0, 0)
+  if thread.inbox.is_empty() { @running = none }
+  message
 }

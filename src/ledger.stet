@@ -42,6 +42,9 @@ pub type Tag = charge(ContainerId, Activity) | hold(HoldId)
 // A container's part in a batch, such as the pages that it wrote.
 pub data Contribution { container: ContainerId, weight: Weight }
 
+// What a hold was divided by when it was settled.
+pub spec data Batch { activity: Activity, contributions: List<Contribution> }
+
 // An account's part in a batch, and how much of that came from requesters that have exited.
 data Stake { weight: Int = 0, exited: Int = 0 }
 
@@ -56,6 +59,7 @@ pub type Ledger {
   pub readonly processes: List<ProcessTime> = [],
   pub readonly tag: Tag? = none,
   pub readonly process: ProcessId? = none,
+  pub readonly batches: ProofOnly<List<Batch>> = proof_only([]),
 }
   // Every busy cycle is in exactly one account or hold, and on exactly one process's bill.
   claim @accounts.sum(account => account.total) + @holds.values.sum(hold => hold.cycles)
@@ -71,6 +75,7 @@ pub type Ledger {
 
   // Only spending and settling change what an account has been charged.
   claim every method except [spend, settle] { (old @accounts).is_prefix_of(@accounts) }
+  claim every method except [settle] { @batches == old @batches }
 
 pub fn Ledger.new() -> Ledger { Ledger {} }
 
@@ -110,6 +115,9 @@ pub fn Ledger.note_exit(edit self, container: ContainerId) {
 }
 
 pub fn Ledger.set_tag(edit self, tag: Tag) {
+  // Interrupts and flushes are only charged by settling a hold.
+  proved require tag is not :charge(_, :interrupt | :flush)
+
   claim identical(self, Ledger { ..old self, tag })
   claim never allocates
 
@@ -238,7 +246,14 @@ pub fn Ledger.settle(edit self, hold: HoldId, activity: Activity, contributions:
   require @holds.has(hold), not contributions.is_empty()
 
   claim not @holds.has(hold) and keeps_other_holds(old @holds, @holds, hold)
-  claim identical(self, Ledger { ..old self, accounts: @accounts, holds: @holds })
+  claim identical(self, Ledger {
+    ..old self,
+    accounts: @accounts,
+    holds: @holds,
+    batches: @batches,
+  })
+
+  claim @batches == old @batches + [Batch { activity, contributions }]
   claim @accounts.size == old @accounts.size
   claim every i, was in old @accounts { is_charged_for(activity, was, @accounts[i]) }
 
@@ -257,6 +272,7 @@ pub fn Ledger.settle(edit self, hold: HoldId, activity: Activity, contributions:
   }
 
   cycles = @holds.at(hold).cycles
+  @batches = proof_only(@batches + [Batch { activity, contributions }])
 
   // Most interrupts have one owner, and need no division.
   if contributions is [only] {

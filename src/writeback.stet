@@ -9,8 +9,13 @@ data DirtyPages {
 }
 
 fn Kernel.write(edit self, writer: ContainerId, pages: Count) {
+  proved require @is_in_order()
+  claim if succeeds {
+    takes_on(old self, self, meter => in_step(@workload, :write_pages(pages), writer, meter))
+  }
+
   if @dirty.total == 0 {
-    @timeline.add(@ledger.after(@workload.get(:flush_delay)), :flush_due)
+    @schedule(@ledger.after(@workload.get(:flush_delay)), :flush_due)
   }
 
   @dirty.total = @dirty.total.checked_add(pages) else fail TooManyPages {}
@@ -19,6 +24,9 @@ fn Kernel.write(edit self, writer: ContainerId, pages: Count) {
 
 // Closes the batch, and hands it to the flusher. Any later write begins the next one.
 fn Kernel.start_flush(edit self) {
+  proved require @is_in_order()
+  claim if succeeds { keeps_books(old self, self) }
+
   cycles = @dirty.total.checked_mul(@workload.get(:flush_page))?.checked_add(@workload.get(:flush))
   writers = @dirty.by_writer.map((container, weight) => Contribution { container, weight })
   job = Job.flush(writers, cycles else fail ClockOverflow {})
@@ -28,6 +36,15 @@ fn Kernel.start_flush(edit self) {
 
 // The writers go along with the disk's request, because they also pay for its interrupt.
 fn Kernel.finish_flush(edit self, hold: HoldId, take writers: List<Contribution>) {
+  proved require @is_in_order()
+  claim if succeeds {
+    takes_on(old self, self, meter => if meter.activity is :flush | :interrupt {
+      weight_in(@workload, writers, meter)
+    } else {
+      0
+    })
+  }
+
   @ledger.settle(hold, :flush, writers)
   @start_disk(:batch_written(writers))
 }
