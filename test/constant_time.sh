@@ -8,6 +8,11 @@ if ! command -v valgrind > /dev/null; then
   exit 0
 fi
 
+# $PROGRAM may be a development build, which checks the library's contracts by going over every
+# open hold. So this counts the build that users run.
+program=$PWD/whocaused
+(cd "$(dirname "$0")/.." && stet build -o "$program")
+
 # Prints the instructions that it takes for $1 tenants to make $2 calls and reads between them. They
 # all run at once, so the accounts, tags, queued requests and open holds all grow with the tenants.
 instructions() {
@@ -19,7 +24,7 @@ instructions() {
     }
   }' > in
 
-  valgrind --tool=callgrind --callgrind-out-file=counts "$PROGRAM" in > out 2> err ||
+  valgrind --tool=callgrind --callgrind-out-file=counts "$program" in > out 2> err ||
     { cat err >&2; exit 1; }
   awk '$1 == "summary:" { print $2 }' counts
 }
