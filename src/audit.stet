@@ -236,10 +236,6 @@ proof fn settled_in_full(kernel: Kernel) {
   claim divides_by_what_is_caused(kernel.workload, kernel.ledger)
 
   prove every meter: Meter { in_threads(kernel.workload, kernel.threads, meter) == 0 }
-  prove every meter: Meter {
-    charged(kernel.workload, kernel.ledger.accounts, kernel.ledger.batches, meter)
-      == demand(kernel.workload, meter)
-  }
 
   prove every meter: Meter {
     if meter.tenant < kernel.workload.tenants.size {

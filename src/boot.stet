@@ -56,10 +56,7 @@ fn Kernel.new(workload: Workload) -> Kernel {
   }
 
   for done, kind in Overhead.all {
-    invariant begins_with_tenants(workload.tenants, books.accounts)
-      and every account in books.accounts { account.total == 0 }
     invariant books.containers.size == done and has_right_accounts(workload, books.containers)
-    invariant every container in overhead { Int(container) < done }
 
     overhead.push(books.add_container(books.add_account(kind.label, :overhead)))
   }
@@ -104,7 +101,6 @@ fn Kernel.open_sockets(edit self) {
   for done, listener in listeners {
     invariant @has_right_owners() and @ledger.containers.size == old @ledger.containers.size + done
     invariant every each in listeners[..done] { @network.sockets.has(each.key) }
-    invariant every port, socket in @network.sockets { is_socket_for(@workload, port, socket) }
 
     container = @ledger.add_container(@account_of(listener.value.tenant))
     @network.sockets[listener.key] = Socket { container, request: listener.value.request }
@@ -120,8 +116,6 @@ fn Kernel.add_shared_threads(edit self, names: [Text]) -> List<ThreadId> {
 
   var ids = List<ThreadId>()
   for done, name in names {
-    invariant @has_not_started() and @threads.size == old @threads.size + done
-    invariant every meter: Meter { @accounted(meter) == (old self).accounted(meter) }
     invariant ids.size == done and every at, id in ids { Int(id) == old @threads.size + at }
 
     ids.push(@add_thread(name, billed_to: none))

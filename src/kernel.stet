@@ -94,8 +94,10 @@ fn run_to_end(workload: Workload) -> Ledger {
 
   var kernel = boot(workload)
   while kernel.advance() {
-    invariant kernel.tracks_holds() and kernel.is_in_order()
-    invariant every meter: Meter { kernel.accounted(meter) == demand(workload, meter) }
+    // The claims rest on these, which holds.stet and audit.stet explain.
+    invariant kernel.tracks_holds()
+      and kernel.is_in_order()
+      and every meter: Meter { kernel.accounted(meter) == demand(workload, meter) }
   }
 
   if not kernel.is_drained() { panic("a run doesn't end while work is waiting") }

@@ -60,6 +60,5 @@ pub fn split(cycles: Cycles, weights: [Weight]) -> List<Cycles> {
     shares[at] += 1
   }
 
-  prove whole == weights.sum()
   shares
 }

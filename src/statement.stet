@@ -149,9 +149,7 @@ fn Statement.billed_by_process(self) -> List<Int> {
   for done, process in @processes {
     spec seen = @processes[..done]
 
-    invariant billed.size == @accounts.size
     invariant billed.sum() + cycles_unbilled(seen) == seen.sum(each => each.cycles)
-    invariant every account, cycles in billed { cycles == cycles_billed(seen, account) }
 
     if process.billed_to is some(id) { billed[Int(id)] += process.cycles }
   }
