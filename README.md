@@ -78,25 +78,55 @@ nobody. [NOTES.md](NOTES.md) has the finer rules.
 
 ## What's proved
 
-These are about the ledger (src/ledger.stet), which is the only code that can move the clock.
+These hold of every run that gets as far as a statement. They begin with the workload as it was
+parsed, and end before the numbers become text.
 
-- Every busy cycle is in exactly one account or hold. In a statement, tenant charges plus declared
-  overhead equal the busy cycles exactly, and so does the bill by process.
+The kernel, against what [src/demand.stet](src/demand.stet) works out from the workload alone:
+
+- A tenant's "own work" and "in servers" are exactly the cycles of its processes, its ports'
+  requests and all the requests that those lead to. That's so through any number of servers, whoever
+  else is running, and whether or not the requester has exited.
+- Over a whole run, a tenant's contributions to flushes are exactly the pages that its work wrote.
+  Its contributions to interrupts are exactly those pages, its reads and its ports' packets.
+- No time is still held when the statement is made.
+
+The ledger, which is the only code that can move the clock:
+
+- Every busy cycle is in exactly one account or hold, and on the bill of the process that the kernel
+  named when it was spent.
+- Only spending and settling move cycles, and neither touches any hold but its own.
 - Settling a batch charges exactly the cycles that were held for it. Each tenant is less than one
-  cycle from its exact share, so one that contributed nothing pays nothing.
+  cycle from its exact share, so one that contributed nothing pays nothing. There's no other way to
+  charge for an interrupt or a flush.
 - A tag's container never changes tenant. Cycles spent under it go to that tenant alone, whether or
   not its requester has exited. Cycles spent under a hold are charged to nobody until it's settled.
 - Changing tags changes one field, and allocates nothing.
 
-That no hold is still open at the end is checked on every run.
+The statement:
+
+- Tenant charges plus declared overhead equal the busy cycles exactly, and so does the bill by
+  process. So do the payers' rows in "The two bills compared", for each bill.
+- A tenant's four columns add up to its total, and "after exit" is at most that.
+
+## What's checked on every run
+
+That no process, request, packet or dirty page is still waiting when the run ends. If one were, the
+command would panic and print no statement. The first two proofs rely on this check.
 
 ## What's only tested
 
-- That the kernel gives the ledger the right tags and contributors. Both bills are compared, to the
-  cycle, with those of a plain kernel that shares none of its code, on random workloads.
-- That changing tags takes constant time, with 200,000 tags.
-- Who gets the cycles left over from rounding, how a tenant's total is divided among the columns,
-  reading a workload, and printing the statement.
+On random workloads, every name and number in the printed statement is compared with that of a plain
+kernel, which shares no code with the real one or with the parser. That and the examples test:
+
+- Reading a workload, including who owns each process, port and request, and printing the statement.
+- Which batch each page, read or packet is in, and what each flush and interrupt costs.
+- The order of turns, the amount of overhead, and which process is on the processor.
+- Who gets the cycles left over from rounding, and the amount of "after exit".
+- That a valid workload runs to its end, without a panic, unless it overflows.
+
+That changing tags takes constant time is tested with 200,000 tags in the ledger, and by counting the
+built program's instructions: a call and a read may take at most a tenth more with 5,000 tenants
+than with 10. That count needs valgrind, and is skipped without it.
 
 It simulates about ten million calls to a server a second. Memory grows with the number of processes
 and with the requests and packets that are waiting, whose queues have no limit.
