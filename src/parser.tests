@@ -33,6 +33,12 @@ test "a file from Windows is read the same" {
   expect parse("\u{feff}tenant a\r\ntenant b\r\n") == parse("tenant a\ntenant b")
 }
 
+test "a comment doesn't hide the line after a carriage return" {
+  expect parse("tenant a\nprocess p of a\nwork 5 # first\rwork 7\n").scripts
+    == [[:work(5), :work(7)]]
+  expect parse("# One tenant.\rtenant a\r").tenants == ["a"]
+}
+
 test "a mistake is reported with its line" {
   expect refusal("\ntenants a") == "2: unknown keyword 'tenants'"
   expect refusal("tenant a b") == "1: expected 'tenant NAME'"
