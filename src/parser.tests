@@ -1,3 +1,6 @@
+import random
+import ./plans { random_plan }
+
 fn refusal(text: Str) -> Text {
   _ = parse(text) catch e { return "{e.line_number}: {e.message}" }
   "accepted"
@@ -37,6 +40,22 @@ test "a comment doesn't hide the line after a carriage return" {
   expect parse("tenant a\nprocess p of a\nwork 5 # first\rwork 7\n").scripts
     == [[:work(5), :work(7)]]
   expect parse("# One tenant.\rtenant a\r").tenants == ["a"]
+}
+
+test "comments, indentation and line endings change neither a workload nor its line numbers" (
+  seed: u32,
+) {
+  plain = random_plan(seed).text
+  var rng = random.new(seed), dressed = ""
+  for line in plain.lines() {
+    dressed.add(["", "  ", "\t"][rng.below(3)])
+    dressed.add(line)
+    dressed.add(["", " ", "#", " # work 1 # é"][rng.below(4)])
+    dressed.add(["\n", "\r\n", "\r"][rng.below(3)])
+  }
+
+  expect parse(dressed) == parse(plain)
+  expect refusal("{dressed}oops") == "{plain.lines().size + 1}: unknown keyword 'oops'"
 }
 
 test "a mistake is reported with its line" {
