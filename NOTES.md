@@ -27,5 +27,6 @@ SPEC.md is a short brief. These are the choices that most affect a bill.
 - The disk takes the same time for every request, and has no queue.
 - Replies, and starting a read or a write, cost no cycles. Nor does passing a packet to its server, beyond `identify`.
 - In the bill by process, `[kernel]` has the context switches, and the interrupts that came while no thread was on the processor.
+- A workload's line ends with LF, CR LF or CR.
 - Names have ASCII letters, digits, `_` and `-`. A server and a process can't share one. A setting can be set once, and a port, from 1 to 65,535, has one owner.
 - A run that would pass cycle 2^63 - 1, or put more pages than that in one flush, is refused and prints no statement.

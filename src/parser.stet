@@ -9,6 +9,8 @@ pub data InvalidLine { line_number: Int, message: Text }
 // What's wrong with the line that's being read.
 data Mistake { message: Text }
 
+const line_endings = ascii_set("\r\n")
+
 table Keyword | usage: Str {
   set         | "set SETTING CYCLES"
   tenant      | "tenant NAME"
@@ -45,7 +47,7 @@ pub fn parse(input: [u8]) -> Workload {
 
   var parser = Parser {}, line_number = 0
   text = input.strip_prefix("\u{feff}") else input
-  for line in text.split('\n') {
+  for line in text.replace("\r\n", "\n").split_in(line_endings) {
     line_number += 1
     (code, _) = line.cut('#')
     parser.add_line(code) catch e { fail InvalidLine { line_number, message: e.message } }
