@@ -39,6 +39,15 @@ test "threads take turns, and the timer is off for one that's alone" {
   expect bill.time_of("long") == 1006 and bill.time_of("short") == 153
 }
 
+test "two tenants that each compute for a month get their statement promptly" {
+  month = 30 * 86_400 * 3_000_000_000
+  bill = simulate_with("process one of ann\nwork {month}\nprocess two of bob\nwork {month}")
+  turns = 2 * month / 100_000
+  expect bill.account("ann").total == month and bill.account("bob").total == month
+  expect bill.account("context switches").total == turns * 10
+  expect bill.account("timer interrupts").total == (turns - 2) * 500
+}
+
 test "a process with no steps exits at once, however often it repeats" {
   expect simulate_with("process job of ann repeat 9223372036854775807").busy == 10
 }
