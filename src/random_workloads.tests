@@ -75,6 +75,29 @@ test "a damaged file is refused at the damage or later, or else runs" (
   _ = kernel.run(workload).text()
 }
 
+// If the kernel took each of the turns by itself, this would be far over its time limit.
+test "work that's a trillion times as long is billed in full, and promptly" (seed: u32) {
+  workload = parse(random_plan(seed).text)
+  times = 1_000_000_000_000
+  messages = charges_with_work_times(workload, 0)
+  usual = charges_with_work_times(workload, 1)
+  for tenant, charge in charges_with_work_times(workload, times) {
+    expect charge == messages[tenant] + times * (usual[tenant] - messages[tenant])
+  }
+}
+
+// Each tenant's own and server cycles, if every `work` step is multiplied.
+fn charges_with_work_times(take workload: Workload, times: Size) -> List<Int> {
+  for edit steps in workload.scripts {
+    for edit step in steps {
+      if step is :work(cycles) { step = :work(cycles * times) }
+    }
+  }
+
+  tenants = kernel.run(workload).accounts.filter(account => account.payer is :tenant)
+  tenants.map(account => Int(account.own) + account.served)
+}
+
 // Running out of clock is the only way for a huge cost to go wrong.
 test "a setting near the largest number never crashes the kernel" (
   seed: u32,
@@ -83,7 +106,6 @@ test "a setting near the largest number never crashes the kernel" (
 ) {
   var workload = parse(random_plan(seed).text)
   workload.settings[Int(setting)] = Int.max_value() >> (shift % 8)
-  workload.settings[Int(Setting.quantum)] = Int.max_value()  // Or there would be billions of turns.
   statement = kernel.run(workload) catch ClockOverflow(_) { return }
   _ = statement.text()
 }
