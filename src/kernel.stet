@@ -1,6 +1,6 @@
 // A simulated kernel with one processor. Its threads take turns, and each works through an inbox of
 // messages. Every message has a billing tag, which the thread takes on while it handles it.
-part audit, boot, devices, holds, writeback
+part audit, boot, devices, holds, laps, writeback
 
 import ./demand {
   Meter, charges_what_is_caused, cycles_of, demand, divides_by_what_is_caused, packet_demand,
@@ -71,6 +71,7 @@ type Kernel {
   running: ThreadId? = none,
   last_run: ThreadId? = none,
   turn_left: Cycles = 0,
+  turns_since_look: Size = 0,                // Preemptions since it last looked for quiet laps.
   finished_on_disk: Deque<Cause> = Deque(),  // Each is waiting for its interrupt.
   network: Network = Network {},
   dirty: DirtyPages = DirtyPages {},
@@ -185,7 +186,11 @@ fn Kernel.run_thread(edit self, thread: ThreadId) {
   needed = @step_cost(thread) - @threads[thread].spent
   var burst: Cycles = needed
   if not @ready.is_empty() {
-    if @turn_left == 0 and needed > 0 { return @preempt(thread) }
+    if @turn_left == 0 and needed > 0 {
+      @preempt(thread)
+      return @run_quiet_laps()
+    }
+
     burst = min(burst, @turn_left)
   }
 
