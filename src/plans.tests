@@ -27,6 +27,8 @@ pub data Plan {
   text: Text = "",  // The workload file that says all of this.
 }
 
+pub const longest_time = 149  // No cost or time in a plan is more than this.
+
 // Each setting's name, and the least and the most that it's given.
 const setting_ranges: List<(Text, Int, Int)> = [
   ("quantum", 1, 9),
@@ -35,8 +37,8 @@ const setting_ranges: List<(Text, Int, Int)> = [
   ("message", 0, 8),
   ("interrupt", 0, 8),
   ("identify", 0, 8),
-  ("disk_delay", 0, 149),
-  ("flush_delay", 0, 149),
+  ("disk_delay", 0, longest_time),
+  ("flush_delay", 0, longest_time),
   ("flush", 0, 8),
   ("flush_page", 0, 8),
 ]

@@ -4,7 +4,7 @@ import ./ledger { ClockOverflow }
 import ./parser { parse }
 import ./plain_kernel { Bills, Charges, run_plainly }
 import ./plain_statement { plain_statement }
-import ./plans { random_plan }
+import ./plans { longest_time, random_plan }
 import ./statement { Statement }
 import ./workload { Setting, Workload }
 
@@ -108,4 +108,38 @@ test "a setting near the largest number never crashes the kernel" (
   workload.settings[Int(setting)] = Int.max_value() >> (shift % 8)
   statement = kernel.run(workload) catch ClockOverflow(_) { return }
   _ = statement.text()
+}
+
+// The claims are about runs that succeed, so they'd allow one to be refused for no reason.
+test "a slower machine takes longer in proportion, and is refused just if it overflows" (
+  seed: u32,
+) {
+  workload = parse(random_plan(seed).text)
+  usual = kernel.run(workload)
+  end = usual.busy + usual.idle
+  times = Int.max_value() / max(end, longest_time)
+  slow = kernel.run(slowed(workload, times))
+  expect slow.busy == usual.busy * times and slow.idle == usual.idle * times
+  for at, process in slow.processes { expect process.cycles == usual.processes[at].cycles * times }
+  if end > longest_time {
+    expect kernel.run(slowed(workload, times + 1)) fails ClockOverflow {}
+  }
+}
+
+// Multiplies every cost and time in a workload.
+fn slowed(take workload: Workload, times: Int) -> Workload {
+  for edit setting in workload.settings { setting *= times }
+  for edit process in workload.processes { process.start *= times }
+  for edit traffic in workload.traffic {
+    traffic.start *= times
+    traffic.gap *= times
+  }
+
+  for edit steps in workload.scripts {
+    for edit step in steps {
+      if edit step is :work(cycles) | :sleep(cycles) { cycles *= times }
+    }
+  }
+
+  workload
 }
