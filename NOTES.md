@@ -3,14 +3,16 @@
 ## Open questions
 SPEC.md is a short brief. These are the choices that most affect a bill.
 
-- **What is declared overhead?** Context switches, timer interrupts, and packets for a port that no tenant owns. A switch depends on who else is running, so it isn't charged to a tenant.
+- **What is declared overhead?** Context switches, timer interrupts, and packets for a port that no tenant owns. A switch depends on who else is running, so it isn't charged to a tenant. That includes the switches to and from a server for a tenant's own call, which can cost more than the call does.
 - **What is a contribution?** In a flush, the pages that a tenant wrote. In a network interrupt, its number of packets.
 - **Who gets the cycles that rounding leaves over?** The tenants with the largest remainders, and in a tie, the one that contributed first. Nothing is carried between batches, so the same tenant can pay that one cycle in each of many equal batches.
 - **How many processors has the machine?** One.
+- **Are packets ever dropped?** No. Queues have no limit, so a large enough flood uses up the real machine's memory.
+- **Is an empty workload a mistake?** No. It gives a statement of zeros.
 
 ## Rules that must always hold
 1. Tenant charges plus declared overhead equal the machine's busy cycles exactly.
-2. A batch is split in proportion to contributions, with no cycle lost to rounding. No tenant is a whole cycle away from its exact share.
+2. A batch is split in proportion to contributions, with no cycle lost to rounding. No tenant is a whole cycle away from its exact share of that batch.
 3. Work that finishes after its requester exits is still charged to that requester's tenant.
 4. I pay for the work that my requests cause, however many servers they pass through, and never for another tenant's.
 5. Interrupt time is charged to nobody until its owner is identified, and none is still held when the statement is printed.
@@ -21,7 +23,7 @@ SPEC.md is a short brief. These are the choices that most affect a bill.
 - A run goes on until every request, flush and interrupt is finished. The same workload always gives the same statement.
 - "After exit" is the part of a tenant's total that was charged after the process that caused it had exited. Held time counts when it's settled. In a batch, it's the exited processes' part of the tenant's share, rounded down. Work from a port is never after exit.
 - Threads take turns in the order they became ready. The driver and the flusher have no priority, so interrupt time can be held for many turns.
-- A thread that's alone runs with no timer interrupts, and going back to the thread that ran last costs no switch.
+- A thread that's alone runs with no timer interrupts, but uses up its turn, so it may be preempted as soon as another is ready. Going back to the thread that ran last costs no switch.
 - Interrupts and switches can't be interrupted. Each disk request has its own interrupt, and those come first. One network interrupt reports all the packets that are waiting.
 - A flush's writers also pay for the interrupt that ends it, by the same pages.
 - The disk takes the same time for every request, and has no queue.
