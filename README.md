@@ -23,7 +23,8 @@ With no file, it reads standard input. This is the end of
     The bill by process leaves 61.0% of the busy cycles billed to nobody.
 
 The exit code is 1 for a mistake in the workload or one that overflows the clock, 2 for a wrong
-option or a file that can't be read, and 3 if the output couldn't be written.
+option or a file that can't be read, 3 if the output couldn't be written, and 141 if the pipe that
+it went to was closed.
 
 ## Writing a workload
 
@@ -88,18 +89,20 @@ The kernel, against what [src/demand.stet](src/demand.stet) works out from the w
   else is running, and whether or not the requester has exited.
 - Over a whole run, a tenant's contributions to flushes are exactly the pages that its work wrote.
   Its contributions to interrupts are exactly those pages, its reads and its ports' packets.
-- No time is still held when the statement is made.
+- No cycles are still held, waiting for an owner, when the statement is made.
 
-The ledger, which is the only code that can move the clock:
+The ledger, which is the only code that can move the clock. It keeps a batch's cycles in a *hold*,
+and then *settles* the hold by dividing them among the contributors:
 
 - Every busy cycle is in exactly one account or hold, and on the bill of the process that the kernel
   named when it was spent.
 - Only spending and settling move cycles, and neither touches any hold but its own.
 - Settling a batch charges exactly the cycles that were held for it. Each tenant is less than one
-  cycle from its exact share, so one that contributed nothing pays nothing. There's no other way to
-  charge for an interrupt or a flush.
-- A tag's container never changes tenant. Cycles spent under it go to that tenant alone, whether or
-  not its requester has exited. Cycles spent under a hold are charged to nobody until it's settled.
+  cycle from its exact share of that batch, so one that contributed nothing pays nothing. Rounding
+  can still add up over many batches.
+- Only settling adds to a tenant's "interrupts" and "flushes".
+- A tag never changes tenant. Cycles spent under it go to that tenant alone, whether or not its
+  requester has exited. Cycles spent under a hold are charged to nobody until it's settled.
 - Changing tags changes one field, and allocates nothing.
 
 The statement:
@@ -111,7 +114,7 @@ The statement:
 ## What's checked on every run
 
 That no process, request, packet or dirty page is still waiting when the run ends. If one were, the
-command would panic and print no statement. The first two proofs rely on this check.
+command would panic and print no statement. The kernel's first two rules rely on this check.
 
 ## What's only tested
 
@@ -120,7 +123,9 @@ kernel, which shares no code with the real one or with the parser. That and the 
 
 - Reading a workload, including who owns each process, port and request, and printing the statement.
 - Which batch each page, read or packet is in, and what each flush and interrupt costs.
-- The order of turns, the amount of overhead, and which process is on the processor.
+- That all of that cost is held for its owners, and none of it is booked as overhead.
+- The order of turns, and the amount of overhead.
+- In the bill by process, which process is on the processor, and which tenant it's billed to.
 - Who gets the cycles left over from rounding, and the amount of "after exit".
 - That a valid workload runs to its end, without a panic, unless it overflows.
 
@@ -128,5 +133,8 @@ That changing tags takes constant time is tested with 200,000 tags in the ledger
 built program's instructions: a call and a read may take at most a tenth more with 5,000 tenants
 than with 10. That count needs valgrind, and is skipped without it.
 
-It simulates about ten million calls to a server a second. Memory grows with the number of processes
-and with the requests and packets that are waiting, whose queues have no limit.
+## Time and memory
+
+It simulates about ten million calls to a server a second. A run's time grows with the number of
+steps and packets, counting each repeat, but a step can be as long as you like. Memory grows with the
+number of processes and with the requests and packets that are waiting, whose queues have no limit.
