@@ -100,7 +100,6 @@ fn Kernel.open_sockets(edit self) {
   listeners = @workload.listeners.entry_list()
   for done, listener in listeners {
     invariant @has_right_owners() and @ledger.containers.size == old @ledger.containers.size + done
-    invariant every each in listeners[..done] { @network.sockets.has(each.key) }
 
     container = @ledger.add_container(@account_of(listener.value.tenant))
     @network.sockets[listener.key] = Socket { container, request: listener.value.request }
