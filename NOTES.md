@@ -3,10 +3,7 @@
 ## Open questions
 SPEC.md is a short brief. These are the choices that most affect a bill.
 
-- **What is declared overhead?** Context switches, timer interrupts, and packets for a port that no tenant owns. A switch depends on who else is running, so it isn't charged to a tenant. That includes the switches to and from a server for a tenant's own call, which can cost more than the call does.
-- **What is a contribution?** In a flush, the pages that a tenant wrote. In a network interrupt, its number of packets.
-- **Who gets the cycles that rounding leaves over?** The tenants with the largest remainders, and in a tie, the one that contributed first. Nothing is carried between batches, so the same tenant can pay that one cycle in each of many equal batches.
-- **How many processors has the machine?** One.
+- **Are context switches overhead?** Yes. A switch depends on who else is running, so it isn't charged to a tenant. That includes the switches to and from a server for a tenant's own call, which can cost more than the call does.
 - **Are packets ever dropped?** No. Queues have no limit, so a large enough flood uses up the real machine's memory.
 - **Is an empty workload a mistake?** No. It gives a statement of zeros.
 
@@ -20,6 +17,10 @@ SPEC.md is a short brief. These are the choices that most affect a bill.
 7. The bill by process covers the same busy cycles, so the two bills can be compared.
 
 ## Other rules
+- The machine has one processor.
+- Timer interrupts are overhead, and so are stray packets, which are those for a port that no tenant owns.
+- A tenant's contribution to a flush is the pages that it wrote, and to a network interrupt, its number of packets.
+- The cycles that rounding leaves over go to the largest remainders, and in a tie, to the first contributor. Nothing is carried between batches, so the same tenant can pay that one cycle in each of many equal batches.
 - A run goes on until every request, flush and interrupt is finished. The same workload always gives the same statement.
 - "After exit" is the part of a tenant's total that was charged after the process that caused it had exited. Held time counts when it's settled. In a batch, it's the exited processes' part of the tenant's share, rounded down. Work from a port is never after exit.
 - Threads take turns in the order they became ready. The driver and the flusher have no priority, so interrupt time can be held for many turns.
