@@ -108,6 +108,24 @@ test "requests that outlive their process are charged to its tenant, and not to 
   expect bill.account("bob").total == 1
 }
 
+test "a tenant that fills the machine with switches pays for all of them" {
+  bill = run(parse("""
+    tenant ann
+    process one of ann repeat 1_000
+      sleep 0
+    process two of ann repeat 1_000
+      sleep 0
+    """))
+  expect bill.busy == 3_003_000
+  expect bill.account("ann").total == 3_003_000
+}
+
+test "a tenant pays for the switches to and from the server that it calls" {
+  bill = simulate_with("{servers}\nprocess shop of ann repeat 1_000\ncall db.query")
+  expect bill.account("ann").total == 10 + 1000 * (2 + 10 + 700 + 10)
+  expect bill.account("context switches").total == 0
+}
+
 const devices = "set interrupt 20\nset identify 5\nset disk_delay 300"
 
 test "a disk's interrupt is charged to the reader, and not to the process that it interrupts" {
