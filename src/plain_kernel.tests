@@ -5,6 +5,7 @@ import ./plans { Plan, Request, Step }
 pub data Charges {
   own: Int = 0,
   served: Int = 0,
+  switches: Int = 0,
   interrupts: Int = 0,
   flushes: Int = 0,
   after_exit: Int = 0,
@@ -22,13 +23,14 @@ pub data Bills {
 data Requester { payer: Text, process: Text = "" }
 type Parts = List<(Requester, Int)>
 
-// Something for a thread to do: it takes some cycles, and then has its effect.
-data Task { cycles: Int, effect: Effect }
+// Something for a thread to do: it takes some cycles, and then has its effect. If it's a batch,
+// `switch` is what the switch that started it cost.
+data Task { cycles: Int, effect: Effect, switch: Int = 0 }
 
 type Effect =
   | step(Requester, Step)
-  | exit
-  | reply(caller: Text?)
+  | exit(Requester)
+  | reply(Requester, caller: Text?)
   | identify(Signal)
   | flush(Parts, cycles: Int)
 
@@ -45,6 +47,7 @@ data Machine {
   running: Text? = none,
   last: Text = "",
   turn: Int = 0,
+  stopped_by_timer: List<Text> = [],
   disk: List<Signal> = [],
   packets: List<Int> = [],
   dirty: Parts = [],
@@ -76,7 +79,8 @@ fn Machine.tick(edit self) -> Bool {
     @run_one_cycle(thread)
   } else if not @ready.is_empty() {
     thread = @ready.remove(0)
-    if thread != @last { @overhead("context switches", @setting("switch")) }
+    if thread != @last { @switch_to(thread) }
+    @stopped_by_timer.retain(each => each != thread)
     (@running, @last, @turn) = (thread, thread, 0)
   } else if not @alarms.is_empty() {
     @bills.idle += 1
@@ -94,7 +98,7 @@ fn Machine.ring(edit self, time: Int, alarm: Alarm) {
       who = Requester { payer: process.tenant, process: process.name }
       for _ in 0..process.rounds { @give_steps(process.name, who, process.steps) }
 
-      @give(process.name, 0, :exit)
+      @give(process.name, 0, :exit(who))
     }
     :wake(thread) => @ready.push(thread)
     :disk(signal) => @disk.push(signal)
@@ -130,7 +134,18 @@ fn Machine.give_steps(edit self, thread: Str, who: Requester, steps: [Step]) {
 
 fn Machine.ask(edit self, request: Request, who: Requester, caller: Text?) {
   @give_steps(request.server, who, @plan.requests[request])
-  @give(request.server, 0, :reply(caller))
+  @give(request.server, 0, :reply(who, caller))
+}
+
+fn Machine.switch_to(edit self, thread: Str) {
+  cycles = @setting("switch")
+  if @stopped_by_timer.has(thread) { return @overhead("context switches", cycles) }
+
+  @use(cycles)
+  match @tasks[thread][0].effect {
+    :step(who, _) | :exit(who) | :reply(who, _) => @charge("switches", cycles, [(who, 1)])
+    :identify(_) | :flush(_, _) => @tasks[thread][0].switch += cycles
+  }
 }
 
 fn Machine.interrupt(edit self, signal: Signal) {
@@ -147,6 +162,7 @@ fn Machine.run_one_cycle(edit self, thread: Str) {
   if task.cycles > 0 {
     if @turn >= @setting("quantum") and not @ready.is_empty() {
       @overhead("timer interrupts", @setting("timer"))
+      @stopped_by_timer.push(thread)
       @ready.push(thread)
       @running = none
       return
@@ -163,14 +179,14 @@ fn Machine.run_one_cycle(edit self, thread: Str) {
   if task.cycles <= 1 {
     _ = @tasks[thread].remove(0)
     if @tasks[thread].is_empty() { @running = none }
-    @apply(thread, task.effect)
+    @apply(thread, task.effect, task.switch)
   }
 }
 
-fn Machine.apply(edit self, thread: Str, effect: Effect) {
+fn Machine.apply(edit self, thread: Str, effect: Effect, switch: Int) {
   if effect is :step(_, :sleep(_) | :call(_) | :read_page) { @running = none }
   match effect {
-    :step(_, :work(_)) | :reply(none) => {}
+    :step(_, :work(_)) | :reply(_, none) => {}
     :step(_, :sleep(cycles)) => @alarms.push((@now() + cycles, :wake(thread)))
     :step(who, :call(request)) => @ask(request, who, thread)
     :step(who, :send(request)) => @ask(request, who, none)
@@ -180,13 +196,14 @@ fn Machine.apply(edit self, thread: Str, effect: Effect) {
       if @dirty.is_empty() { @alarms.push((@now() + @setting("flush_delay"), :flush)) }
       @dirty.push((who, pages))
     }
-    :exit => @exited.push(thread)
-    :reply(some(caller)) => @ready.push(caller)
+    :exit(_) => @exited.push(thread)
+    :reply(_, some(caller)) => @ready.push(caller)
     :identify(signal) => {
-      @charge("interrupts", @setting("interrupt") + @time_to_identify(signal), @deliver(signal))
+      cycles = @setting("interrupt") + switch + @time_to_identify(signal)
+      @charge("interrupts", cycles, @deliver(signal))
     }
     :flush(parts, cycles) => {
-      @charge("flushes", cycles, parts)
+      @charge("flushes", switch + cycles, parts)
       @alarms.push((@now() + @setting("disk_delay"), :disk(:batch(parts))))
     }
   }
@@ -241,6 +258,7 @@ fn Machine.charge(edit self, column: Str, cycles: Int, parts: Parts) {
     match column {
       "own" => charges.own += shares[at]
       "served" => charges.served += shares[at]
+      "switches" => charges.switches += shares[at]
       "interrupts" => charges.interrupts += shares[at]
       else => charges.flushes += shares[at]
     }

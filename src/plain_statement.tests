@@ -7,14 +7,15 @@ const overheads: List<Text> = ["context switches", "timer interrupts", "stray pa
 pub fn plain_statement(plan: Plan, bills: Bills) -> List<Text> {
   var lines: List<Text> = [
     "Charges by cause",
-    "tenant own work in servers interrupts flushes total after exit",
+    "tenant own work in servers switches interrupts flushes total after exit",
   ]
 
   for tenant in plan.tenants {
-    Charges { own, served, interrupts, flushes, after_exit } = charges_of(bills, tenant)
+    Charges { own, served, switches, interrupts, flushes, after_exit } = charges_of(bills, tenant)
     lines.push(line(tenant, [
       own,
       served,
+      switches,
       interrupts,
       flushes,
       total_of(bills, tenant),
@@ -71,7 +72,7 @@ fn charges_of(bills: Bills, payer: Str) -> Charges { bills.by_cause.get(payer) e
 
 fn total_of(bills: Bills, payer: Str) -> Int {
   charges = charges_of(bills, payer)
-  charges.own + charges.served + charges.interrupts + charges.flushes
+  charges.own + charges.served + charges.switches + charges.interrupts + charges.flushes
 }
 
 fn time_of(bills: Bills, process: Str) -> Int { bills.by_process.get(process) else 0 }

@@ -59,6 +59,22 @@ test "neighbors don't change what a tenant pays for its processes and requests" 
   }
 }
 
+test "with no timer and no stray packets, tenants pay for every busy cycle" (seed: u32) {
+  plan = random_plan(seed)
+  var workload = parse(plan.text)
+  workload.settings[Int(Setting.quantum)] = Int.max_value()
+  workload.traffic.retain(traffic => plan.ports.has(traffic.port))
+  bill = kernel.run(workload)
+  expect bill.accounts[..plan.tenants.size].sum(account => account.total) == bill.busy
+}
+
+test "exactly one switch is overhead for each timer interrupt" (seed: u32) {
+  var workload = parse(random_plan(seed).text)
+  workload.settings[Int(Setting.timer)] = workload.get(:switch)
+  charges = bills_in(kernel.run(workload)).by_cause
+  expect charges.get("context switches") == charges.get("timer interrupts")
+}
+
 test "a damaged file is refused at the damage or later, or else runs" (
   seed: u32,
   place: u16,
