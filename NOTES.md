@@ -3,7 +3,6 @@
 ## Open questions
 SPEC.md is a short brief. These are the choices that most affect a bill.
 
-- **Are context switches overhead?** Yes. A switch depends on who else is running, so it isn't charged to a tenant. That includes the switches to and from a server for a tenant's own call, which can cost more than the call does.
 - **Are packets ever dropped?** No. Queues have no limit, so a large enough flood uses up the real machine's memory.
 - **Is an empty workload a mistake?** No. It gives a statement of zeros.
 
@@ -15,10 +14,15 @@ SPEC.md is a short brief. These are the choices that most affect a bill.
 5. Interrupt time is charged to nobody until its owner is identified, and none is still held when the statement is printed.
 6. Changing tags takes constant time.
 7. The bill by process covers the same busy cycles, so the two bills can be compared.
+8. I pay for the switches that start or resume my work, never for another tenant's, and never for a switch back after the timer ended my turn.
+9. My "own work" and "in servers" are exactly what my workload asks for, whoever else is running.
 
 ## Other rules
 - The machine has one processor.
 - Timer interrupts are overhead, and so are stray packets, which are those for a port that no tenant owns.
+- A switch back to a thread whose last turn was ended by the timer is overhead. That's so for a server, the driver and the flusher too, even if the timer stopped it between two jobs.
+- Any other switch is paid for by the work that it starts or resumes, even if it follows a timer interrupt, and even if that work only has to exit or reply. In a server, that's the request that it begins or resumes, and not those queued behind it.
+- Such a switch to the driver or the flusher is added to the batch that it starts on, before that's split. So it shows under "interrupts", "flushes" or "stray packets", and not under "switches".
 - A tenant's contribution to a flush is the pages that it wrote, and to a network interrupt, its number of packets.
 - The cycles that rounding leaves over go to the largest remainders, and in a tie, to the first contributor. Nothing is carried between batches, so the same tenant can pay that one cycle in each of many equal batches.
 - A run goes on until every request, flush and interrupt is finished. The same workload always gives the same statement.

@@ -1,8 +1,9 @@
 # Who Caused the Work
 
 `whocaused` runs tenants' workloads on a simulated kernel with shared servers. A billing tag goes
-along with each request, so the time spent in servers, interrupts and background flushes is charged
-to the tenant that caused it. The statement compares those charges with a simple bill by process.
+along with each request, so the time spent in servers, context switches, interrupts and background
+flushes is charged to the tenant that caused it. The statement compares those charges with a simple
+bill by process.
 
     stet build -o tmp/whocaused
     tmp/whocaused examples/shared_host.txt
@@ -12,10 +13,10 @@ With no file, it reads standard input. This is the end of
 
     The two bills compared
     payer                by cause  by process   difference
-    shop               18,614,882           0   18,614,882
-    analytics          28,882,518   2,628,500   26,254,018
-    miner              30,000,000  30,397,500     -397,500
-    declared overhead   7,119,500           0    7,119,500
+    shop               23,951,328           0   23,951,328
+    analytics          29,251,322   2,628,500   26,622,822
+    miner              30,001,500  30,397,500     -396,000
+    declared overhead   1,412,750           0    1,412,750
     billed to nobody            0  51,590,900  -51,590,900
     busy cycles        84,616,900  84,616,900            0
 
@@ -67,7 +68,7 @@ Declare each name before you use it. A server can only ask servers above it. Tim
 | `identify` | 800 | The driver finding the owner of a packet or a disk request | The same |
 | `flush` | 20,000 | Flushing a batch of any size | The writers, by pages |
 | `flush_page` | 400 | Flushing each page in it | The same |
-| `switch` | 1,500 | A context switch | Overhead |
+| `switch` | 1,500 | A context switch | The work that it starts or resumes. A switch back after the timer is overhead |
 | `timer` | 500 | The interrupt that ends a thread's turn | Overhead |
 | `quantum` | 100,000 | The length of a turn, if another thread is ready | |
 | `disk_delay` | 200,000 | How long the disk takes | |
@@ -109,7 +110,7 @@ The statement:
 
 - Tenant charges plus declared overhead equal the busy cycles exactly, and so does the bill by
   process. So do the payers' rows in "The two bills compared", for each bill.
-- A tenant's four columns add up to its total, and "after exit" is at most that.
+- A tenant's five columns add up to its total, and "after exit" is at most that.
 
 ## What's checked on every run
 
@@ -124,7 +125,7 @@ kernel, which shares no code with the real one or with the parser. That and the 
 - Reading a workload, including who owns each process, port and request, and printing the statement.
 - Which batch each page, read or packet is in, and what each flush and interrupt costs.
 - That all of that cost is held for its owners, and none of it is booked as overhead.
-- The order of turns, and the amount of overhead.
+- The order of turns, who pays for each switch, and the amount of overhead.
 - In the bill by process, which process is on the processor, and which tenant it's billed to.
 - Who gets the cycles left over from rounding, and the amount of "after exit".
 - That a valid workload runs to its end, without a panic, unless it overflows.

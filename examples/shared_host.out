@@ -1,14 +1,14 @@
 Charges by cause
-tenant       own work  in servers  interrupts    flushes       total  after exit
-shop                0  11,760,000   2,693,582  4,161,300  18,614,882           0
-analytics   2,600,000  21,600,000      83,818  4,598,700  28,882,518  22,965,618
-miner      30,000,000           0           0          0  30,000,000           0
+tenant       own work  in servers   switches  interrupts    flushes       total  after exit
+shop                0  11,760,000  3,972,000   3,805,930  4,413,398  23,951,328           0
+analytics   2,600,000  21,600,000    282,000     125,720  4,643,602  29,251,322  23,284,922
+miner      30,000,000           0      1,500           0          0  30,001,500           0
 
 Declared overhead
-kind                 cycles
-context switches  6,595,500
-timer interrupts    261,000
-stray packets       263,000
+kind               cycles
+context switches  783,000
+timer interrupts  261,000
+stray packets     368,750
 
 Bill by process
 process    billed to      cycles
@@ -23,10 +23,10 @@ web        (nobody)    5,088,000
 
 The two bills compared
 payer                by cause  by process   difference
-shop               18,614,882           0   18,614,882
-analytics          28,882,518   2,628,500   26,254,018
-miner              30,000,000  30,397,500     -397,500
-declared overhead   7,119,500           0    7,119,500
+shop               23,951,328           0   23,951,328
+analytics          29,251,322   2,628,500   26,622,822
+miner              30,001,500  30,397,500     -396,000
+declared overhead   1,412,750           0    1,412,750
 billed to nobody            0  51,590,900  -51,590,900
 busy cycles        84,616,900  84,616,900            0
 

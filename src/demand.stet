@@ -5,8 +5,9 @@ import ./workload { PortNumber, Process, ScriptId, Setting, Step, Traffic, Workl
 
 // One tenant's use of one thing. Its own work and its time in servers are counted in cycles.
 // Flushes and interrupts are shared, so they're counted in the weights that they're divided by: a
-// page that's written counts for both, and a read or a packet for an interrupt.
-pub data Meter { tenant: Size, activity: Activity }
+// page that's written counts for both, and a read or a packet for an interrupt. Switches have no
+// meter, since their number depends on who else is running.
+pub data Meter { tenant: Size, activity: Activity } where activity is not :switch
 
 // Each tenant pays for all the cycles of its processes and its requests, and for nobody else's.
 pub spec fn charges_what_is_caused(workload: Workload, accounts: [Account]) -> Bool {

@@ -48,7 +48,8 @@ data Thread {
   inbox: Deque<Message> = Deque(),  // The first is the one that it's handling.
   round: Int = 0,                   // How many times it has been through that message's script.
   step: Size = 0,
-  spent: Cycles = 0,  // On that step, so far.
+  spent: Cycles = 0,            // On that step, so far.
+  was_preempted: Bool = false,  // Whether the timer ended its latest turn.
 }
 
 type Event =
@@ -170,10 +171,21 @@ fn Kernel.post(edit self, thread: ThreadId, take message: Message) {
 }
 
 fn Kernel.dispatch(edit self, thread: ThreadId) {
-  if @last_run != thread { @spend(@overhead_tag(:switch), @workload.get(:switch)) }
+  if @last_run != thread { @spend(@switch_tag(thread), @workload.get(:switch)) }
+  @threads[thread].was_preempted = false
   @running = thread
   @last_run = thread
   @turn_left = @workload.get(:quantum)
+}
+
+// Sharing the machine causes a switch back after the timer. Any other is caused by the message that
+// the thread starts or resumes.
+fn Kernel.switch_tag(self, thread: ThreadId) -> Tag {
+  if @threads[thread].was_preempted { return @overhead_tag(:switch) }
+  match @threads[thread].inbox[0].tag {
+    :charge(container, _) => :charge(container, :switch)
+    :hold(hold) => :hold(hold)
+  }
 }
 
 // Runs a thread until its step is done, an event is due or its turn is over. The timer is off while
@@ -211,6 +223,7 @@ fn Kernel.work(edit self, thread: ThreadId, cycles: Cycles) {
 
 fn Kernel.preempt(edit self, thread: ThreadId) {
   @spend(@overhead_tag(:timer), @workload.get(:timer))
+  @threads[thread].was_preempted = true
   @running = none
   @ready.push_back(thread)
 }

@@ -17,7 +17,7 @@ fn Statement.time_of(self, name: Str) -> Int {
 test "a process pays for its own work, and sleeping is free" {
   bill = simulate_with("process job of ann at 100 repeat 3\n work 50\n sleep 1000")
   expect bill.account("ann").own == 150 and bill.account("bob").total == 0
-  expect bill.account("context switches").total == 10
+  expect bill.account("ann").switches == 10 and bill.account("context switches").total == 0
   expect bill.time_of("job") == 150 and bill.time_of("[kernel]") == 10
   expect bill.busy == 160 and bill.idle == 3100
 }
@@ -33,8 +33,8 @@ test "threads take turns, and the timer is off for one that's alone" {
     """)
 
   // The turns are long 100, short 100, long 100, short 50 and long 800.
-  expect bill.account("ann").total == 1000 and bill.account("bob").total == 150
-  expect bill.account("context switches").total == 50
+  expect bill.account("ann").total == 1010 and bill.account("bob").total == 160
+  expect bill.account("context switches").total == 30
   expect bill.account("timer interrupts").total == 9
   expect bill.time_of("long") == 1006 and bill.time_of("short") == 153
 }
@@ -43,8 +43,8 @@ test "two tenants that each compute for a month get their statement promptly" {
   month = 30 * 86_400 * 3_000_000_000
   bill = simulate_with("process one of ann\nwork {month}\nprocess two of bob\nwork {month}")
   turns = 2 * month / 100_000
-  expect bill.account("ann").total == month and bill.account("bob").total == month
-  expect bill.account("context switches").total == turns * 10
+  expect bill.account("ann").total == month + 10 and bill.account("bob").total == month + 10
+  expect bill.account("context switches").total == (turns - 2) * 10
   expect bill.account("timer interrupts").total == (turns - 2) * 500
 }
 
@@ -93,7 +93,7 @@ test "a server that's preempted keeps its request's tag" {
       work 900
       send db.query
     """)
-  expect bill.account("ann").total == 702 and bill.account("bob").total == 1602
+  expect bill.account("ann").total == 702 + 2 * 10 and bill.account("bob").total == 1602 + 2 * 10
 }
 
 test "requests that outlive their process are charged to its tenant, and not to the next one" {
@@ -104,8 +104,10 @@ test "requests that outlive their process are charged to its tenant, and not to 
     process next of bob at 20
       work 1
     """)
-  expect bill.account("ann").served == 2 * 747 and bill.account("ann").after_exit == 2 * 747
-  expect bill.account("bob").total == 1
+  expect bill.account("ann").served == 2 * 747 and bill.account("bob").total == 11
+
+  // After the exit, there are three switches to web and two to db.
+  expect bill.account("ann").after_exit == 2 * 747 + 5 * 10
 }
 
 test "a tenant that fills the machine with switches pays for all of them" {
@@ -126,6 +128,35 @@ test "a tenant pays for the switches to and from the server that it calls" {
   expect bill.account("context switches").total == 0
 }
 
+test "a switch that follows a timer interrupt is paid for by the work that it resumes" {
+  bill = simulate_with("""
+    set quantum 100
+    process napper of ann
+      sleep 50
+    process hog of bob
+      work 150
+    """)
+
+  // The napper's second turn is only its exit.
+  expect bill.account("ann").switches == 20 and bill.account("ann").after_exit == 0
+  expect bill.account("bob").switches == 10 and bill.account("context switches").total == 10
+}
+
+test "a switch back to a server is overhead even if the timer stopped it between two requests" {
+  bill = simulate_with("""
+    {servers}
+    set quantum 700
+    process shop of ann
+      call db.query
+    process report of bob
+      send db.query
+    """)
+
+  // The turns are shop, report, db for Ann, shop, and db for Bob.
+  expect bill.account("ann").switches == 30 and bill.account("bob").switches == 10
+  expect bill.account("context switches").total == 10
+}
+
 const devices = "set interrupt 20\nset identify 5\nset disk_delay 300"
 
 test "a disk's interrupt is charged to the reader, and not to the process that it interrupts" {
@@ -136,7 +167,7 @@ test "a disk's interrupt is charged to the reader, and not to the process that i
     process bystander of bob
       work 1000
     """)
-  expect bill.account("ann").interrupts == 25 and bill.account("bob").total == 1000
+  expect bill.account("ann").interrupts == 35 and bill.account("bob").total == 1010
   expect bill.time_of("reader") == 0 and bill.time_of("bystander") == 1020
   expect bill.time_of("[driver]") == 5
 }
@@ -172,7 +203,7 @@ test "a server's read is charged to its requester, even one that has exited" {
     process brief of bob
       send db.query
     """)
-  expect bill.account("bob").interrupts == 25 and bill.account("bob").after_exit == 25
+  expect bill.account("bob").interrupts == 35 and bill.account("bob").after_exit == 35 + 2 * 10
   expect bill.account("ann").total == 0
 }
 
@@ -192,23 +223,23 @@ test "a packet's interrupt and its request are charged to the port's owner" {
     process bystander of bob
       work 1000
     """)
-  expect bill.account("ann").interrupts == 3 * 25 and bill.account("ann").served == 3 * 40
-  expect bill.account("bob").total == 1000 and bill.time_of("bystander") == 1060
+  expect bill.account("ann").interrupts == 3 * 25 + 10 and bill.account("ann").served == 3 * 40
+  expect bill.account("bob").total == 1010 and bill.time_of("bystander") == 1060
 }
 
 test "packets that share an interrupt share its cost, and a stray one's part is overhead" {
-  bill = simulate_with("{devices}\n{sites}\npackets 3 to 80\npackets 2 to 81\npackets 1 to 23")
+  bill = simulate_with("{devices}\n{sites}\npackets 4 to 80\npackets 2 to 81\npackets 1 to 23")
 
-  // The handler and the driver take 50 cycles, whose exact shares are 25, 16.67 and 8.33.
-  expect bill.account("ann").interrupts == 25 and bill.account("bob").interrupts == 17
-  expect bill.account("stray packets").total == 8
+  // The handler, a switch and the driver take 65 cycles, in exact shares of 37.14, 18.57 and 9.29.
+  expect bill.account("ann").interrupts == 37 and bill.account("bob").interrupts == 19
+  expect bill.account("stray packets").total == 9
   expect bill.time_of("[kernel]") == 20 + 2 * 10
 }
 
 test "packets that arrive during an interrupt wait for the next one" {
   // They arrive at 0, 8, 16, 24 and 32, and the interrupts begin at 0, 20 and 40.
   bill = simulate_with("{devices}\n{sites}\npackets 5 to 80 every 8")
-  expect bill.account("ann").interrupts == 3 * 20 + 5 * 5
+  expect bill.account("ann").interrupts == 3 * 20 + 10 + 5 * 5
 }
 
 test "packets can't take the clock past its end" {
@@ -234,10 +265,11 @@ test "a flush and its interrupt are split by pages, long after the writers have 
     set message 0
     """)
 
-  // Ann wrote 5 pages and Bob 2. The flush takes 100 cycles, and its interrupt 25.
-  expect bill.account("ann").flushes == 71 and bill.account("bob").flushes == 29
-  expect bill.account("ann").interrupts == 18 and bill.account("bob").interrupts == 7
-  expect bill.account("ann").after_exit == 89 and bill.account("bob").after_exit == 36
+  // Ann wrote 5 pages and Bob 2. With a switch each, the flush takes 110 cycles and its
+  // interrupt 35.
+  expect bill.account("ann").flushes == 79 and bill.account("bob").flushes == 31
+  expect bill.account("ann").interrupts == 25 and bill.account("bob").interrupts == 10
+  expect bill.account("ann").after_exit == 10 + 79 + 25 and bill.account("bob").after_exit == 41
   expect bill.time_of("[flusher]") == 100 and bill.time_of("heavy") == 0
 }
 
@@ -250,7 +282,7 @@ test "a write during a flush belongs to the next batch" {
     process late of bob at 550
       write 1
     """)
-  expect bill.account("ann").flushes == 100 and bill.account("bob").flushes == 94
+  expect bill.account("ann").flushes == 110 and bill.account("bob").flushes == 94
 }
 
 test "a flush can't take the clock past its end" {

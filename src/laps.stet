@@ -20,11 +20,14 @@ fn Kernel.run_quiet_laps(edit self) {
     invariant @tracks_holds() and @running is none
     invariant keeps_books(old self, self)
 
+    // The timer ends each of these turns, so only the first switch can be a tenant's.
     thread = @ready[at]
-    @spend(@overhead_tag(:switch), laps * @workload.get(:switch))
+    @spend(@switch_tag(thread), @workload.get(:switch))
+    @spend(@overhead_tag(:switch), (laps - 1) * @workload.get(:switch))
     @running = thread
     @work(thread, laps * @workload.get(:quantum))
     @spend(@overhead_tag(:timer), laps * @workload.get(:timer))
+    @threads[thread].was_preempted = true
     @running = none
   }
 }

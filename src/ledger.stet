@@ -8,7 +8,7 @@ pub type ContainerId = index of Ledger.containers
 pub type ProcessId = index of Ledger.processes
 pub type HoldId = idmap.Id<Hold>
 
-pub type Activity = own | served | interrupt | flush
+pub type Activity = own | served | switch | interrupt | flush
 
 pub type Payer = tenant | overhead
 
@@ -19,11 +19,12 @@ pub type Account {
   pub readonly total: Cycles = 0,
   pub readonly own: Cycles = 0,
   pub readonly served: Cycles = 0,
+  pub readonly switches: Cycles = 0,
   pub readonly interrupts: Cycles = 0,
   pub readonly flushes: Cycles = 0,
   pub readonly after_exit: Cycles = 0,  // The part of the total whose requester had exited.
 }
-  claim @total == @own + @served + @interrupts + @flushes
+  claim @total == @own + @served + @switches + @interrupts + @flushes
   claim @after_exit <= @total
 
 // The time that a process has had on the processor. A shared process is billed to nobody.
@@ -224,6 +225,7 @@ pub spec fn is_charged_for(activity: Activity, was: Account, now: Account) -> Bo
     and now.payer == was.payer
     and (activity is :own or now.own == was.own)
     and (activity is :served or now.served == was.served)
+    and (activity is :switch or now.switches == was.switches)
     and (activity is :interrupt or now.interrupts == was.interrupts)
     and (activity is :flush or now.flushes == was.flushes)
 }
@@ -354,6 +356,7 @@ fn Account.add(edit self, activity: Activity, cycles: Cycles, after_exit: Cycles
   match activity {
     :own => @own += cycles
     :served => @served += cycles
+    :switch => @switches += cycles
     :interrupt => @interrupts += cycles
     :flush => @flushes += cycles
   }

@@ -15,6 +15,7 @@ fn bills_in(statement: Statement) -> Bills {
     bills.by_cause[account.name] = Charges {
       own: account.own,
       served: account.served,
+      switches: account.switches,
       interrupts: account.interrupts,
       flushes: account.flushes,
       after_exit: account.after_exit,

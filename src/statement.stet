@@ -42,13 +42,18 @@ type Row = List<Text>
 
 fn Statement.charge_rows(self) -> List<Row> {
   var rows: List<Row> = [
-    ["tenant", "own work", "in servers", "interrupts", "flushes", "total", "after exit"],
+    [
+      "tenant", "own work", "in servers", "switches", "interrupts", "flushes", "total",
+      "after exit",
+    ],
   ]
 
   for account in @accounts {
     if account.payer is :tenant {
-      Account { own, served, interrupts, flushes, total, after_exit, .. } = account
-      rows.push(row([account.name], [own, served, interrupts, flushes, total, after_exit]))
+      Account { own, served, switches, interrupts, flushes, total, after_exit, .. } = account
+      rows.push(
+        row([account.name], [own, served, switches, interrupts, flushes, total, after_exit])
+      )
     }
   }
 

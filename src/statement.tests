@@ -21,17 +21,19 @@ fn sample() -> Ledger {
   books.set_process(books.add_process("db", none))
   books.set_tag(:charge(switches, :own))
   books.spend(70)
+  books.set_tag(:charge(job, :switch))
+  books.spend(200)
   books.set_tag(:charge(job, :served))
-  books.spend(1900)
+  books.spend(1700)
   books
 }
 
 test "a statement compares the two bills" {
   expect Statement.of(sample()).text() == """
     Charges by cause
-    tenant  own work  in servers  interrupts  flushes  total  after exit
-    ann        1,000       1,900           0        0  2,900       1,900
-    bob            0           0          30        0     30           0
+    tenant  own work  in servers  switches  interrupts  flushes  total  after exit
+    ann        1,000       1,700       200           0        0  2,900       1,900
+    bob            0           0         0          30        0     30           0
 
     Declared overhead
     kind              cycles

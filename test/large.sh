@@ -26,8 +26,8 @@ tr -d , < out | awk '
   NF == 0 { section = "" }
   section == "Charges" {
     tenants++
-    charged += $6
-    check($2 + $3 + $4 + $5 == $6, "total")
+    charged += $7
+    check($2 + $3 + $4 + $5 + $6 == $7, "total")
     if ($1 == "site") check($3 == 1000000 * 700, "server time")
     else check($2 == 100 * (50 + 2 * 300) && $3 == 200 * 700, "own work or server time")
   }
