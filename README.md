@@ -92,6 +92,12 @@ The kernel, against what [src/demand.stet](src/demand.stet) works out from the w
   Its contributions to interrupts are exactly those pages, its reads and its ports' packets.
 - No cycles are still held, waiting for an owner, when the statement is made.
 
+Each switch that the kernel makes by itself, rather than in a run of identical turns:
+
+- If it starts or resumes a process or a request, its cost goes in the "switches" of the tenant on
+  that work's tag. If it starts a batch, its cost is held with that batch. No other tenant pays.
+- No tenant is charged if the thread is marked as stopped by the timer.
+
 The ledger, which is the only code that can move the clock. It keeps a batch's cycles in a *hold*,
 and then *settles* the hold by dividing them among the contributors:
 
@@ -125,7 +131,9 @@ kernel, which shares no code with the real one or with the parser. That and the 
 - Reading a workload, including who owns each process, port and request, and printing the statement.
 - Which batch each page, read or packet is in, and what each flush and interrupt costs.
 - That all of that cost is held for its owners, and none of it is booked as overhead.
-- The order of turns, who pays for each switch, and the amount of overhead.
+- The order of turns, and the amount of overhead.
+- Which threads are marked as stopped by the timer, who pays for the switches in a run of identical
+  turns, and that nothing but a switch adds to "switches".
 - In the bill by process, which process is on the processor, and which tenant it's billed to.
 - Who gets the cycles left over from rounding, and the amount of "after exit".
 - That a valid workload runs to its end, without a panic, unless it overflows.

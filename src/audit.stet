@@ -201,6 +201,13 @@ spec fn Kernel.message_of(self, id: ThreadId) -> Message? {
   (try @threads.get(Int(id))).inbox.items().first()
 }
 
+// The tag of the work that a switch to a thread would start or resume. It's none if no switch is
+// needed, or if it would be a switch back after the timer.
+spec fn Kernel.cause_of_switch(self, id: ThreadId) -> Tag? {
+  message = try @message_of(id)
+  if @last_run == id or @threads[id].was_preempted { none } else { message.tag }
+}
+
 spec fn Kernel.step_of(self, id: ThreadId) -> Step? {
   message = try @message_of(id)
   steps_of(@workload, Int(try script_of(message.job))).get(@threads[id].step)

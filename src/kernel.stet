@@ -8,7 +8,7 @@ import ./demand {
 }
 import ./ledger {
   Account, AccountId, Batch, ClockOverflow, Container, ContainerId, Contribution, HoldId, Ledger,
-  ProcessId, Tag, weight_of,
+  ProcessId, Tag, is_charged_for, weight_of,
 }
 import ./split { Cycles, Weight }
 import ./statement { Statement }
@@ -171,6 +171,24 @@ fn Kernel.post(edit self, thread: ThreadId, take message: Message) {
 }
 
 fn Kernel.dispatch(edit self, thread: ThreadId) {
+  proved require @is_in_order()
+
+  // A tenant pays for a switch that its work caused, and no tenant pays for any other.
+  claim if succeeds {
+    every tenant in 0..@workload.tenants.size {
+      (was, now) = ((old @ledger).accounts[tenant], @ledger.accounts[tenant])
+      is_cause = (old self).cause_of_switch(thread) is some(:charge(container, _))
+        and tenant_of(@workload, Int(container)) == tenant
+      is_charged_for(:switch, was, now)
+        and now.switches - was.switches == if is_cause { @workload.get(:switch) } else { 0 }
+    }
+  }
+
+  // One that a batch caused is held with it.
+  claim if succeeds and (old self).cause_of_switch(thread) is some(:hold(hold)) {
+    @ledger.holds.at(hold).cycles == (old @ledger).holds.at(hold).cycles + @workload.get(:switch)
+  }
+
   if @last_run != thread { @spend(@switch_tag(thread), @workload.get(:switch)) }
   @threads[thread].was_preempted = false
   @running = thread
