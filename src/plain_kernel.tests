@@ -52,14 +52,20 @@ data Machine {
   packets: List<Int> = [],
   dirty: Parts = [],
   exited: List<Text> = [],
+  most_unfinished: Int = 0,
 }
 
-pub fn run_plainly(plan: Plan) -> Bills {
+pub fn run_plainly(plan: Plan) -> Bills { run_machine(plan).bills }
+
+// The most packets, requests and flushes that are ever unfinished at once.
+pub fn most_unfinished(plan: Plan) -> Int { run_machine(plan).most_unfinished }
+
+fn run_machine(plan: Plan) -> Machine {
   var machine = Machine { plan }
   for at, process in plan.processes { machine.alarms.push((process.start, :start(at))) }
   for at, traffic in plan.packets { machine.alarms.push((traffic.start, :packet(at, 1))) }
   while machine.tick() {}
-  machine.bills
+  machine
 }
 
 fn Machine.now(self) -> Int { @bills.busy + @bills.idle }
@@ -71,6 +77,7 @@ fn Machine.tick(edit self) -> Bool {
     @ring(time, alarm)
   }
 
+  @most_unfinished = max(@most_unfinished, @unfinished())
   if not @disk.is_empty() {
     @interrupt(@disk.remove(0))
   } else if not @packets.is_empty() {
@@ -89,6 +96,32 @@ fn Machine.tick(edit self) -> Bool {
   }
 
   true
+}
+
+// Looks through every queue. A request is there until its reply is made.
+fn Machine.unfinished(self) -> Int {
+  var count = @packets.size + @disk.sum(signal => unfinished_in(signal))
+  for (_, alarm) in @alarms {
+    if alarm is :disk(signal) { count += unfinished_in(signal) }
+  }
+
+  for _, tasks in @tasks {
+    count += tasks.sum(task => match task.effect {
+      :step(_, _) | :exit(_) => 0
+      :reply(_, _) | :flush(_, _) => 1
+      :identify(signal) => unfinished_in(signal)
+    })
+  }
+
+  count
+}
+
+fn unfinished_in(signal: Signal) -> Int {
+  match signal {
+    :page(_, _) => 0
+    :batch(_) => 1
+    :packets(ports) => ports.size
+  }
 }
 
 fn Machine.ring(edit self, time: Int, alarm: Alarm) {

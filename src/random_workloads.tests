@@ -2,7 +2,7 @@
 import ./kernel
 import ./ledger { ClockOverflow }
 import ./parser { parse }
-import ./plain_kernel { Bills, Charges, run_plainly }
+import ./plain_kernel { Bills, Charges, most_unfinished, run_plainly }
 import ./plain_statement { plain_statement }
 import ./plans { longest_time, random_plan }
 import ./statement { Statement }
@@ -74,6 +74,16 @@ test "exactly one switch is overhead for each timer interrupt" (seed: u32) {
   workload.settings[Int(Setting.timer)] = workload.get(:switch)
   charges = bills_in(kernel.run(workload)).by_cause
   expect charges.get("context switches") == charges.get("timer interrupts")
+}
+
+test "a run is refused just if more than the limit is unfinished at once" (seed: u32) {
+  plan = random_plan(seed)
+  workload = parse(plan.text)
+  most = most_unfinished(plan)
+  expect kernel.run(Workload { ..workload, max_unfinished: most }) == kernel.run(workload)
+  if most > 0 {
+    expect kernel.run(Workload { ..workload, max_unfinished: most - 1 }) fails _
+  }
 }
 
 test "a damaged file is refused at the damage or later, or else runs" (

@@ -49,6 +49,9 @@ pub data Workload {
   processes: List<Process> = [],
   listeners: Map<PortNumber, Listener> = Map(),
   traffic: List<Traffic> = [],
+
+  // How many packets, requests and flushes may be unfinished at once. Only tests change it.
+  max_unfinished: Size = 10_000_000,
 }
 
 pub fn Workload.get(self, setting: Setting) -> Cycles { @settings[Int(setting)] }
