@@ -3,7 +3,6 @@
 ## Open questions
 SPEC.md is a short brief. These are the choices that most affect a bill.
 
-- **Are packets ever dropped?** No. Queues have no limit, so a large enough flood uses up the real machine's memory.
 - **Is an empty workload a mistake?** No. It gives a statement of zeros.
 
 ## Rules that must always hold
@@ -37,3 +36,6 @@ SPEC.md is a short brief. These are the choices that most affect a bill.
 - A workload's line ends with LF, CR LF or CR.
 - Names have ASCII letters, digits, `_` and `-`. A server and a process can't share one. A setting can be set once, and a port, from 1 to 65,535, has one owner.
 - A run that would pass cycle 2^63 - 1, or put more pages than that in one flush, is refused and prints no statement.
+- No packet is ever dropped. A run is refused as soon as more than 10,000,000 packets, requests and flushes are unfinished at once. Processes, reads and dirty pages don't count.
+- A packet counts from its arrival until the driver has identified it, and then its request takes its place. The driver identifies an interrupt's packets together, once it has spent the time for all of them.
+- A request counts until its server has finished it. A flush counts from its batch's closing until the driver has identified the interrupt that ends it.

@@ -23,9 +23,14 @@ With no file, it reads standard input. This is the end of
     The machine was busy for 84,616,900 cycles, and idle for 156,254,600.
     The bill by process leaves 61.0% of the busy cycles billed to nobody.
 
-The exit code is 1 for a mistake in the workload or one that overflows the clock, 2 for a wrong
-option or a file that can't be read, 3 if the output couldn't be written, and 141 if the pipe that
-it went to was closed.
+The exit code is 1 if the workload is refused, 2 for a wrong option or a file that can't be read, 3
+if the output couldn't be written, and 141 if the pipe that it went to was closed. A workload is
+refused, and gets no statement, if:
+
+- It has a mistake.
+- It overflows the clock.
+- More than 10,000,000 packets, requests and flushes, counted together, are unfinished at once. A
+  whole run may have any number, and none is ever dropped.
 
 ## Writing a workload
 
@@ -136,7 +141,8 @@ kernel, which shares no code with the real one or with the parser. That and the 
   turns, and that nothing but a switch adds to "switches".
 - In the bill by process, which process is on the processor, and which tenant it's billed to.
 - Who gets the cycles left over from rounding, and the amount of "after exit".
-- That a valid workload runs to its end, without a panic, unless it overflows.
+- That a run is refused as a flood just if more than the limit is unfinished at once.
+- That a valid workload runs to its end, without a panic, unless it overflows or floods.
 
 That changing tags takes constant time is tested with 200,000 tags in the ledger, and by counting the
 built program's instructions: a call and a read may take at most a tenth more with 5,000 tenants
@@ -146,4 +152,6 @@ than with 10. That count needs valgrind, and is skipped without it.
 
 It simulates about ten million calls to a server a second. A run's time grows with the number of
 steps and packets, counting each repeat, but a step can be as long as you like. Memory grows with the
-number of processes and with the requests and packets that are waiting, whose queues have no limit.
+number of processes and with the packets, requests and flushes that are waiting. At the limit, they
+take from 150 MB, for one burst of stray packets, to about 1.3 GB. Flushes take more if each has many
+writers.

@@ -27,6 +27,7 @@ fn Kernel.receive(edit self, traffic: Traffic) {
     takes_on(old self, self, meter => traffic_demand(@workload, traffic, meter))
   }
 
+  @admit()
   @network.ring.push_back(traffic.port)
   @network.unreported += 1
   if traffic.count > 1 {
@@ -82,7 +83,10 @@ fn Kernel.identify(edit self, hold: HoldId, take cause: Cause) {
       @ledger.settle(hold, :interrupt, [Contribution { container, weight: 1 }])
       @ready.push_back(reader)
     }
-    :batch_written(writers) => @ledger.settle(hold, :interrupt, writers)
+    :batch_written(writers) => {
+      @ledger.settle(hold, :interrupt, writers)
+      @unfinished -= 1
+    }
     :packets(count) => {
       var owners = List<Contribution>()
       for _ in 0..count {
@@ -112,7 +116,12 @@ fn Kernel.route_packet(edit self) -> ContainerId {
   claim @tracks_holds_but(1)
 
   port = @network.ring.pop_front() else panic("a reported packet is in the ring")
-  socket = @network.sockets.get(port) else return @overhead[Int(Overhead.stray)]
+  socket = @network.sockets.get(port) else {
+    @unfinished -= 1
+    return @overhead[Int(Overhead.stray)]
+  }
+
+  // The request takes its packet's place among what's unfinished.
   @send(socket.request, socket.container, caller: none)
   socket.container
 }

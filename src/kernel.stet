@@ -24,6 +24,8 @@ table Overhead | label: Str {
   stray        | "stray packets"
 }
 
+pub data Flood { limit: Size }
+
 // The kernel's own threads.
 type Daemon = driver | flusher
 
@@ -76,6 +78,7 @@ type Kernel {
   finished_on_disk: Deque<Cause> = Deque(),  // Each is waiting for its interrupt.
   network: Network = Network {},
   dirty: DirtyPages = DirtyPages {},
+  unfinished: Size = 0,  // Packets, requests and flushes.
 }
 
 pub fn run(workload: Workload) -> Statement {
@@ -159,6 +162,12 @@ fn Kernel.handle(edit self, take event: Event) {
     :packet(traffic) => @receive(traffic)
     :flush_due => @start_flush()
   }
+}
+
+// Counts a new packet, request or flush. Nothing is ever dropped, so a flood ends the run.
+fn Kernel.admit(edit self) {
+  if @unfinished >= @workload.max_unfinished { fail Flood { limit: @workload.max_unfinished } }
+  @unfinished += 1
 }
 
 // A thread whose inbox isn't empty is already running, ready or waiting for something else.
@@ -305,6 +314,7 @@ fn Kernel.carry_out(edit self, step: Step, thread: ThreadId, requester: Containe
     takes_on(old self, self, meter => in_step(@workload, step, requester, meter))
   }
 
+  if step is :call(_) | :send(_) { @admit() }
   match step {
     :work(_) => {}
     :sleep(cycles) => @schedule(@ledger.after(cycles), :wake(thread))
@@ -370,7 +380,10 @@ fn Kernel.finish_job(edit self, id: ThreadId) {
   message = @take_message(id)
   match take message.job {
     :program(_, _) => @ledger.note_exit(container_in(message.tag))
-    :request(_, caller) => if caller is some(waiting) { @ready.push_back(waiting) }
+    :request(_, caller) => {
+      @unfinished -= 1
+      if caller is some(waiting) { @ready.push_back(waiting) }
+    }
     :identify(cause) => @identify(hold_in(message.tag), cause)
     :flush(writers, _) => @finish_flush(hold_in(message.tag), writers)
   }

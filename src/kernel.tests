@@ -288,3 +288,39 @@ test "a write during a flush belongs to the next batch" {
 test "a flush can't take the clock past its end" {
   expect simulate_with("process job of ann\nwrite {Int.max_value()}") fails ClockOverflow {}
 }
+
+// The lowest limit on what's unfinished that lets a workload run.
+fn limit_needed(lines: Str) -> Int {
+  var workload = parse("tenant ann\ntenant bob\n{lines}")
+  for limit in 0..=1000 {
+    workload.max_unfinished = limit
+    _ = run(workload) catch Flood(_) { continue }
+    return limit
+  }
+
+  panic("no limit is enough")
+}
+
+test "a packet counts until its request is finished, and only once" {
+  expect limit_needed("{sites}\npackets 5 to 80\npackets 2 to 23") == 7
+  expect limit_needed("{sites}\npackets 500 to 80 every 1_000_000") == 1
+
+  // The first five are identified at 7,500, and the switch to their server ends at 9,000.
+  expect limit_needed("{sites}\npackets 3 to 80\npackets 2 to 23\npackets 4 to 23 at 8_000") == 7
+}
+
+test "a request counts while its server is working on it or waiting" {
+  expect limit_needed("{servers}\nprocess job of ann repeat 30\nsend db.query") == 30
+  expect limit_needed("{servers}\nprocess job of ann repeat 30\ncall web.page") == 2
+}
+
+test "a flush counts from its batch's closing until its interrupt is identified" {
+  // The batch closes at 500, and is on the disk from 600 to 900. The driver is done at 925.
+  (time, needed) = each((474, 1), (499, 2), (700, 2), (924, 2), (925, 1))
+  writer = "set switch 0\n{devices}\n{flushes}\nprocess job of ann\nwrite 7"
+  expect limit_needed("{writer}\npackets 1 to 23 at {time}") == needed
+}
+
+test "processes and their reads don't count as unfinished" {
+  expect limit_needed("process one of ann\nread\nprocess two of bob\nread\nsleep 5") == 0
+}

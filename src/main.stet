@@ -4,7 +4,7 @@
 import cli
 import io
 import system
-import ./kernel { TooManyPages }
+import ./kernel { Flood, TooManyPages }
 import ./ledger { ClockOverflow }
 import ./parser { InvalidLine }
 
@@ -33,6 +33,8 @@ fn main() -> u8 {
       InvalidLine(line) => "line {line.line_number}: {line.message}"
       ClockOverflow(_) => "the workload runs past cycle {Int.max_value()}, where the clock ends"
       TooManyPages(_) => "a flush would have more than {Int.max_value()} pages"
+      Flood(flood) =>
+        "more than {flood.limit.with_commas()} packets, requests and flushes are waiting at once"
     })
   }
 

@@ -1,5 +1,5 @@
 // Tries the kernel on small, crowded workloads, in which most things overlap or tie.
-import ./kernel
+import ./kernel { Flood }
 import ./ledger { ClockOverflow }
 import ./parser { parse }
 import ./plain_kernel { Bills, Charges, most_unfinished, run_plainly }
@@ -82,7 +82,7 @@ test "a run is refused just if more than the limit is unfinished at once" (seed:
   most = most_unfinished(plan)
   expect kernel.run(Workload { ..workload, max_unfinished: most }) == kernel.run(workload)
   if most > 0 {
-    expect kernel.run(Workload { ..workload, max_unfinished: most - 1 }) fails _
+    expect kernel.run(Workload { ..workload, max_unfinished: most - 1 }) fails Flood { .. }
   }
 }
 

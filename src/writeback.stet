@@ -27,6 +27,7 @@ fn Kernel.start_flush(edit self) {
   proved require @is_in_order()
   claim if succeeds { keeps_books(old self, self) }
 
+  @admit()
   cycles = @dirty.total.checked_mul(@workload.get(:flush_page))?.checked_add(@workload.get(:flush))
   writers = @dirty.by_writer.map((container, weight) => Contribution { container, weight })
   job = Job.flush(writers, cycles else fail ClockOverflow {})

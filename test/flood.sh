@@ -22,3 +22,8 @@ expect_refusal 'packets 10_000_001 to 23'
 # A whole run may have more.
 expect_line 'packets 10_000_000 to 23\npackets 1 to 23 at 9_000_000_000' \
   'stray packets     8,000,006,300'
+
+# Each of these would take all of the machine's memory, if it weren't stopped at the limit.
+most=9223372036854775807
+expect_refusal "packets $most to 23"
+expect_refusal "set message 0\nserver db\non get\nprocess p of a repeat $most\nsend db.get"
