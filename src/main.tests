@@ -37,6 +37,14 @@ test "each failure has its message and exit code, and prints no statement" with 
   })
 }
 
+const no_tenant = "whocaused: the workload declares no tenant\n"
+
+test "empty input is refused" with scenarios {
+  with_tool(() => {
+    expect run_command("", input: "") == CommandResult { exit_code: 1, stderr: no_tenant }
+  })
+}
+
 test "a reader that goes away ends the tool with 141" with scenarios {
   with_tool(() => {
     process = start_command("in")
