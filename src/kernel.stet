@@ -84,6 +84,9 @@ type Kernel {
 pub fn run(workload: Workload) -> Statement {
   proved require has_no_circle(workload.scripts)
 
+  // A statement with nobody to bill would look like a quiet month.
+  proved require not workload.tenants.is_empty()
+
   claim if succeeds { charges_what_is_caused(workload, result.accounts) }
 
   Statement.of(run_to_end(workload))

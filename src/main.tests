@@ -45,6 +45,25 @@ test "empty input is refused" with scenarios {
   })
 }
 
+test "a valid workload gets a statement just if it declares a tenant" with scenarios {
+  rest = [
+    each("", "\u{feff}", " \r\n\t\n"),
+    each("", "# tenant ann\n"),
+    each("", "set switch 5\n"),
+    each("", "server tenant\non get\nwork 5\n"),
+    each("", "packets 3 to 23\n"),
+  ].join("")
+  with_tool(() => {
+    expect run_command("", input: rest) == CommandResult { exit_code: 1, stderr: no_tenant }
+    expect run_command("", input: "{rest}oops").stderr.ends_with("unknown keyword 'oops'\n")
+
+    // A tenant with no work gets its zeros.
+    quiet = run_command("", input: "{rest}tenant ann")
+    expect quiet.exit_code == 0
+    expect quiet.stdout.lines()[2].words().list().join(" ") == "ann 0 0 0 0 0 0 0"
+  })
+}
+
 test "a reader that goes away ends the tool with 141" with scenarios {
   with_tool(() => {
     process = start_command("in")
