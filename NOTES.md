@@ -1,9 +1,7 @@
 # Notes
 
 ## Open questions
-SPEC.md is a short brief. These are the choices that most affect a bill.
-
-- **Is an empty workload a mistake?** No. It gives a statement of zeros.
+None.
 
 ## Rules that must always hold
 1. Tenant charges plus declared overhead equal the machine's busy cycles exactly.
@@ -39,3 +37,4 @@ SPEC.md is a short brief. These are the choices that most affect a bill.
 - No packet is ever dropped. A run is refused as soon as more than 10,000,000 packets, requests and flushes are unfinished at once. Processes, reads and dirty pages don't count.
 - A packet counts from its arrival until the driver has identified it, and then its request takes its place. The driver identifies an interrupt's packets together, once it has spent the time for all of them.
 - A request counts until its server has finished it. A flush counts from its batch's closing until the driver has identified the interrupt that ends it.
+- A workload that declares no tenant is refused before it's run, so that's the message even if it would also flood or overflow. A mistake in a line is reported first. A tenant with no work gets its zeros.

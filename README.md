@@ -27,7 +27,7 @@ The exit code is 1 if the workload is refused, 2 for a wrong option or a file th
 if the output couldn't be written, and 141 if the pipe that it went to was closed. A workload is
 refused, and gets no statement, if:
 
-- It has a mistake.
+- It has a mistake, or declares no tenant.
 - It overflows the clock.
 - More than 10,000,000 packets, requests and flushes, counted together, are unfinished at once. A
   whole run may have any number, and none is ever dropped.
@@ -121,6 +121,7 @@ The statement:
 
 - Tenant charges plus declared overhead equal the busy cycles exactly, and so does the bill by
   process. So do the payers' rows in "The two bills compared", for each bill.
+- There's none for a workload that declares no tenant.
 - A tenant's five columns add up to its total, and "after exit" is at most that.
 
 ## What's checked on every run

@@ -15,7 +15,13 @@ data Options {
 
 Options is cli.Cli { file as "FILE" }
 
-fn statement_for(input: [u8]) -> Text { kernel.run(parser.parse(input)).text() }
+data NoTenant {}
+
+fn statement_for(input: [u8]) -> Text {
+  workload = parser.parse(input)
+  if workload.tenants.is_empty() { fail NoTenant {} }
+  kernel.run(workload).text()
+}
 
 // Prints the message on standard error, with any control characters escaped, and returns the code.
 fn report_error(exit_code: u8, message: Str) -> u8 {
@@ -31,6 +37,7 @@ fn main() -> u8 {
   output = statement_for(input) catch e {
     return report_error(1, match e {
       InvalidLine(line) => "line {line.line_number}: {line.message}"
+      NoTenant(_) => "the workload declares no tenant"
       ClockOverflow(_) => "the workload runs past cycle {Int.max_value()}, where the clock ends"
       TooManyPages(_) => "a flush would have more than {Int.max_value()} pages"
       Flood(flood) =>
