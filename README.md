@@ -103,6 +103,11 @@ Each switch that the kernel makes by itself, rather than in a run of identical t
   that work's tag. If it starts a batch, its cost is held with that batch. No other tenant pays.
 - No tenant is charged if the thread is marked as stopped by the timer.
 
+The limit on floods:
+
+- After each thing that the kernel does, its count of what's unfinished is exactly the packets,
+  requests and flushes in its queues and on the disk, and is within the limit.
+
 The ledger, which is the only code that can move the clock. It keeps a batch's cycles in a *hold*,
 and then *settles* the hold by dividing them among the contributors:
 
@@ -142,7 +147,8 @@ kernel, which shares no code with the real one or with the parser. That and the 
   turns, and that nothing but a switch adds to "switches".
 - In the bill by process, which process is on the processor, and which tenant it's billed to.
 - Who gets the cycles left over from rounding, and the amount of "after exit".
-- That a run is refused as a flood just if more than the limit is unfinished at once.
+- That the limit on floods is 10,000,000, that a run within it isn't refused, and when each packet,
+  request and flush begins and ends.
 - That a valid workload runs to its end, without a panic, unless it overflows or floods.
 
 That changing tags takes constant time is tested with 200,000 tags in the ledger, and by counting the

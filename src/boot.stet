@@ -6,6 +6,7 @@ fn boot(workload: Workload) -> Kernel {
 
   claim identical(result.workload, workload) and result.tracks_holds() and result.is_in_order()
   claim every meter: Meter { result.accounted(meter) == demand(workload, meter) }
+  claim result.is_within_limit()
 
   var kernel = Kernel.new(workload)
   for done, process in workload.processes {

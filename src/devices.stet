@@ -23,6 +23,7 @@ fn Kernel.start_disk(edit self, take cause: Cause) {
 // Packets keep to their own schedule, however late the kernel is in noticing them.
 fn Kernel.receive(edit self, traffic: Traffic) {
   proved require @is_in_order()
+  claim if succeeds { keeps_count(old self, self) }
   claim if succeeds {
     takes_on(old self, self, meter => traffic_demand(@workload, traffic, meter))
   }
@@ -39,6 +40,7 @@ fn Kernel.receive(edit self, traffic: Traffic) {
 // The disk comes first. One interrupt reports all the packets that are waiting.
 fn Kernel.next_interrupt(edit self) -> Cause? {
   proved require @is_in_order()
+  claim queues(old self, self, -Int(result is some(:batch_written(_))))
   claim hands_over(old self, self, meter => if result is some(cause) {
     in_cause(@workload, cause, meter)
   } else {
@@ -54,6 +56,7 @@ fn Kernel.next_interrupt(edit self) -> Cause? {
 // owner, so the time is held, and the hold goes on to the driver as its message's tag.
 fn Kernel.interrupt(edit self, take cause: Cause) {
   proved require @is_in_order(), @tracks_holds()
+  claim if succeeds { queues(old self, self, backlog_of_cause(cause)) }
   claim if succeeds {
     takes_on(old self, self, meter => in_cause(@workload, cause, meter))
   }
@@ -75,6 +78,7 @@ fn Kernel.cost_to_identify(self, cause: Cause) -> Cycles {
 // The driver has now spent the time that it takes to find an interrupt's owners.
 fn Kernel.identify(edit self, hold: HoldId, take cause: Cause) {
   proved require @is_in_order(), @tracks_holds_but(1)
+  claim queues(old self, self, backlog_of_cause(cause))
   claim takes_on(old self, self, meter => in_cause(@workload, cause, meter))
   claim @tracks_holds()
 
@@ -91,6 +95,7 @@ fn Kernel.identify(edit self, hold: HoldId, take cause: Cause) {
       var owners = List<Contribution>()
       for _ in 0..count {
         invariant @tracks_holds_but(1)
+        invariant keeps_count(old self, self)
         invariant hands_over(old self, self, meter => if meter.activity is :interrupt {
           weight_in(@workload, owners, meter)
         } else {
@@ -108,6 +113,7 @@ fn Kernel.identify(edit self, hold: HoldId, take cause: Cause) {
 // Sends the oldest packet to the server that listens on its port, and returns its owner.
 fn Kernel.route_packet(edit self) -> ContainerId {
   proved require @is_in_order(), @tracks_holds_but(1)
+  claim keeps_count(old self, self)
   claim hands_over(
     old self,
     self,

@@ -45,6 +45,8 @@ spec fn spares_daemons(workload: Workload, events: [Event]) -> Bool {
 
 spec fn Kernel.has_not_started(self) -> Bool {
   @ledger.holds.size() == 0
+    and @backlog() == 0
+    and @unfinished == 0
     and spares_daemons(@workload, @timeline.events())
     and every thread in @threads { thread.inbox.is_empty() and is_in_place(@workload, thread) }
 }

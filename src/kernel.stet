@@ -1,6 +1,6 @@
 // A simulated kernel with one processor. Its threads take turns, and each works through an inbox of
 // messages. Every message has a billing tag, which the thread takes on while it handles it.
-part audit, boot, devices, holds, laps, writeback
+part audit, backlog, boot, devices, holds, laps, writeback
 
 import ./demand {
   Meter, charges_what_is_caused, cycles_of, demand, divides_by_what_is_caused, packet_demand,
@@ -102,10 +102,11 @@ fn run_to_end(workload: Workload) -> Ledger {
 
   var kernel = boot(workload)
   while kernel.advance() {
-    // The claims rest on these, which holds.stet and audit.stet explain.
+    // The claims rest on these, which holds.stet, audit.stet and backlog.stet explain.
     invariant kernel.tracks_holds()
       and kernel.is_in_order()
       and every meter: Meter { kernel.accounted(meter) == demand(workload, meter) }
+    invariant kernel.is_within_limit()
   }
 
   if not kernel.is_drained() { panic("a run doesn't end while work is waiting") }
@@ -121,7 +122,8 @@ fn Kernel.is_drained(self) -> Bool {
 
 // Does the most urgent thing that there is to do. Returns false if there's none, now or later.
 fn Kernel.advance(edit self) -> Bool {
-  proved require @is_in_order(), @tracks_holds()
+  proved require @is_in_order(), @tracks_holds(), @is_within_limit()
+  claim if succeeds { @is_within_limit() }
   claim if succeeds { keeps_books(old self, self) }
   claim if succeeds { @tracks_holds() }
   claim if succeeds and not result {
@@ -131,6 +133,7 @@ fn Kernel.advance(edit self) -> Bool {
   while @timeline.pop_due(@ledger.now) is some(event) {
     invariant @tracks_holds()
     invariant keeps_books(old self, self)
+    invariant keeps_count(old self, self)
 
     @handle(event)
   }
@@ -152,6 +155,7 @@ fn Kernel.advance(edit self) -> Bool {
 
 fn Kernel.handle(edit self, take event: Event) {
   proved require @is_in_order(), @tracks_holds(), spares_daemons(@workload, [event])
+  claim if succeeds { queues(old self, self, backlog_of_event(event)) }
   claim if succeeds {
     takes_on(old self, self, meter => in_event(@workload, event, meter))
   }
@@ -176,6 +180,7 @@ fn Kernel.admit(edit self) {
 // A thread whose inbox isn't empty is already running, ready or waiting for something else.
 fn Kernel.post(edit self, thread: ThreadId, take message: Message) {
   proved require @is_in_order()
+  claim queues(old self, self, backlog_of_job(message.job))
   claim takes_on(old self, self, meter => in_message(@workload, message, meter))
 
   if @threads[thread].inbox.is_empty() { @ready.push_back(thread) }
@@ -222,6 +227,7 @@ fn Kernel.switch_tag(self, thread: ThreadId) -> Tag {
 // no other thread is ready.
 fn Kernel.run_thread(edit self, thread: ThreadId) {
   proved require @is_in_order(), @tracks_holds(), @running == thread
+  claim if succeeds { keeps_count(old self, self) }
   claim if succeeds { keeps_books(old self, self) }
   claim if succeeds { @tracks_holds() }
 
@@ -244,6 +250,7 @@ fn Kernel.run_thread(edit self, thread: ThreadId) {
 // Spends cycles on a thread's step, under the tag of the message that it's handling.
 fn Kernel.work(edit self, thread: ThreadId, cycles: Cycles) {
   proved require @is_in_order()
+  claim if succeeds { keeps_count(old self, self) }
   claim if succeeds { keeps_books(old self, self) }
 
   @spend(@threads[thread].inbox[0].tag, cycles)
@@ -302,6 +309,7 @@ fn Kernel.cost_to_finish(self, job: Job) -> Cycles {
 fn Kernel.finish_step(edit self, thread: ThreadId) {
   proved require @is_step_paid(thread)
   proved require @is_in_order(), @tracks_holds(), @running == thread
+  claim if succeeds { keeps_count(old self, self) }
   claim if succeeds { keeps_books(old self, self) }
   claim if succeeds { @tracks_holds() }
 
@@ -313,6 +321,7 @@ fn Kernel.finish_step(edit self, thread: ThreadId) {
 
 fn Kernel.carry_out(edit self, step: Step, thread: ThreadId, requester: ContainerId) {
   proved require @is_in_order()
+  claim if succeeds { keeps_count(old self, self) }
   claim if succeeds {
     takes_on(old self, self, meter => in_step(@workload, step, requester, meter))
   }
@@ -331,6 +340,7 @@ fn Kernel.carry_out(edit self, step: Step, thread: ThreadId, requester: Containe
 }
 
 fn Kernel.schedule(edit self, time: Cycles, take event: Event) {
+  claim queues(old self, self, backlog_of_event(event))
   claim every meter: Meter {
     @accounted(meter) == (old self).accounted(meter) + in_event(@workload, event, meter)
   }
@@ -350,6 +360,7 @@ fn container_in(tag: Tag) -> ContainerId {
 
 fn Kernel.send(edit self, request: Request, container: ContainerId, caller: ThreadId?) {
   proved require @is_in_order()
+  claim queues(old self, self, 1)
   claim takes_on(old self, self, meter => in_step(@workload, :send(request), container, meter))
 
   message = Message { tag: :charge(container, :served), job: :request(request.script, caller) }
@@ -359,6 +370,7 @@ fn Kernel.send(edit self, request: Request, container: ContainerId, caller: Thre
 // Goes to the next step, or back to the first if a process has another round to run.
 fn Kernel.move_on(edit self, id: ThreadId) {
   proved require @is_in_order(), @step_of(id) is not none, @is_step_paid(id)
+  claim keeps_count(old self, self)
   claim if (old self).step_of(id) is some(step)
       and (old self).message_of(id)?.tag is some(:charge(requester, _)) {
     hands_over(old self, self, meter => in_step(@workload, step, requester, meter))
@@ -377,6 +389,7 @@ fn Kernel.move_on(edit self, id: ThreadId) {
 fn Kernel.finish_job(edit self, id: ThreadId) {
   proved require @is_step_paid(id), @step_of(id) is none
   proved require @is_in_order(), @tracks_holds(), @running == id
+  claim if succeeds { keeps_count(old self, self) }
   claim if succeeds { keeps_books(old self, self) }
   claim if succeeds { @tracks_holds() }
 
@@ -396,6 +409,7 @@ fn Kernel.finish_job(edit self, id: ThreadId) {
 fn Kernel.take_message(edit self, id: ThreadId) -> Message {
   proved require @is_step_paid(id), @step_of(id) is none
   proved require @is_in_order()
+  claim queues(old self, self, -backlog_of_job(result.job))
   claim hands_over(old self, self, meter => if result.tag is :hold(_) {
     in_message(@workload, result, meter)
   } else {

@@ -6,6 +6,7 @@ part of kernel
 // is at the back, so every turn begins with a switch.
 fn Kernel.run_quiet_laps(edit self) {
   proved require @is_in_order(), @tracks_holds(), @running is none
+  claim if succeeds { keeps_count(old self, self) }
   claim if succeeds { keeps_books(old self, self) }
   claim if succeeds { @tracks_holds() }
 
@@ -19,6 +20,7 @@ fn Kernel.run_quiet_laps(edit self) {
   for at in 0..@ready.size {
     invariant @tracks_holds() and @running is none
     invariant keeps_books(old self, self)
+    invariant keeps_count(old self, self)
 
     // The timer ends each of these turns, so only the first switch can be a tenant's.
     thread = @ready[at]

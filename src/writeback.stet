@@ -10,6 +10,7 @@ data DirtyPages {
 
 fn Kernel.write(edit self, writer: ContainerId, pages: Count) {
   proved require @is_in_order()
+  claim if succeeds { keeps_count(old self, self) }
   claim if succeeds {
     takes_on(old self, self, meter => in_step(@workload, :write_pages(pages), writer, meter))
   }
@@ -25,6 +26,7 @@ fn Kernel.write(edit self, writer: ContainerId, pages: Count) {
 // Closes the batch, and hands it to the flusher. Any later write begins the next one.
 fn Kernel.start_flush(edit self) {
   proved require @is_in_order()
+  claim if succeeds { keeps_count(old self, self) }
   claim if succeeds { keeps_books(old self, self) }
 
   @admit()
@@ -38,6 +40,7 @@ fn Kernel.start_flush(edit self) {
 // The writers go along with the disk's request, because they also pay for its interrupt.
 fn Kernel.finish_flush(edit self, hold: HoldId, take writers: List<Contribution>) {
   proved require @is_in_order()
+  claim if succeeds { queues(old self, self, 1) }
   claim if succeeds {
     takes_on(old self, self, meter => if meter.activity is :flush | :interrupt {
       weight_in(@workload, writers, meter)
