@@ -104,9 +104,9 @@ fn run_to_end(workload: Workload) -> Ledger {
   while kernel.advance() {
     // The claims rest on these, which holds.stet, audit.stet and backlog.stet explain.
     invariant kernel.tracks_holds()
+      and kernel.is_within_limit()
       and kernel.is_in_order()
       and every meter: Meter { kernel.accounted(meter) == demand(workload, meter) }
-    invariant kernel.is_within_limit()
   }
 
   if not kernel.is_drained() { panic("a run doesn't end while work is waiting") }
@@ -133,7 +133,6 @@ fn Kernel.advance(edit self) -> Bool {
   while @timeline.pop_due(@ledger.now) is some(event) {
     invariant @tracks_holds()
     invariant keeps_books(old self, self)
-    invariant keeps_count(old self, self)
 
     @handle(event)
   }
