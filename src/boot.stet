@@ -97,6 +97,7 @@ fn Kernel.open_sockets(edit self) {
   proved require @ledger.containers.size == Overhead.all.size + @workload.processes.size
 
   claim @has_right_owners() and has_right_sockets(@workload, @network.sockets)
+  claim @ledger.containers.size == container_count(@workload)
 
   listeners = @workload.listeners.entry_list()
   for done, listener in listeners {
