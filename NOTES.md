@@ -1,7 +1,7 @@
 # Notes
 
 ## Open questions
-None.
+- **Should a flush with many writers count as more than one toward the limit?** It counts once, but keeps about 16 bytes for each writer. So 10,000,000 unfinished flushes of 100 writers each would take some 16 GB before the run is refused.
 
 ## Rules that must always hold
 1. Tenant charges plus declared overhead equal the machine's busy cycles exactly.

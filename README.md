@@ -97,11 +97,11 @@ The kernel, against what [src/demand.stet](src/demand.stet) works out from the w
   Its contributions to interrupts are exactly those pages, its reads and its ports' packets.
 - No cycles are still held, waiting for an owner, when the statement is made.
 
-Each switch that the kernel makes by itself, rather than in a run of identical turns:
+A context switch, unless it's in a run of identical turns that are charged together:
 
-- If it starts or resumes a process or a request, its cost goes in the "switches" of the tenant on
-  that work's tag. If it starts a batch, its cost is held with that batch. No other tenant pays.
-- No tenant is charged if the thread is marked as stopped by the timer.
+- No tenant pays for a switch to a thread that's marked as stopped by the timer.
+- Any other switch to a process or a server goes in the "switches" of the tenant whose work it starts
+  or resumes, and no other tenant pays. One to the driver or the flusher is held with its batch.
 
 The limit on floods:
 
@@ -160,5 +160,5 @@ than with 10. That count needs valgrind, and is skipped without it.
 It simulates about ten million calls to a server a second. A run's time grows with the number of
 steps and packets, counting each repeat, but a step can be as long as you like. Memory grows with the
 number of processes and with the packets, requests and flushes that are waiting. At the limit, they
-take from 150 MB, for one burst of stray packets, to about 1.3 GB. Flushes take more if each has many
-writers.
+take from 150 MB, for one burst of stray packets, to about 1.3 GB. A flush also takes about 16
+bytes for each process or port that wrote to it.
