@@ -1,7 +1,7 @@
 # Notes
 
 ## Open questions
-- **Should a flush with many writers count as more than one toward the limit?** It counts once, but keeps about 16 bytes for each writer. So 10,000,000 unfinished flushes of 100 writers each would take some 16 GB before the run is refused.
+- **Should a tenant's name be kept from looking like a number or a formula in the invoices?** A name such as `-A1` or `007` is printed as it is, and a spreadsheet may change it on import.
 
 ## Rules that must always hold
 1. Tenant charges plus declared overhead equal the machine's busy cycles exactly.
@@ -13,6 +13,9 @@
 7. The bill by process covers the same busy cycles, so the two bills can be compared.
 8. I pay for the switches that start or resume my work, never for another tenant's, and never for a switch back after the timer ended my turn.
 9. My "own work" and "in servers" are exactly what my workload asks for, whoever else is running.
+10. However long the periods are, my rows add up to my line of the statement in every column, and my amounts add up to the price of my total, rounded down once.
+11. A period's tenant totals, overhead and held at close add up to its busy cycles plus what was held at the close before. Nothing is held at the last close.
+12. I'm never invoiced for a cycle before it has been spent and identified as mine.
 
 ## Other rules
 - The machine has one processor.
@@ -36,5 +39,13 @@
 - A run that would pass cycle 2^63 - 1, or put more pages than that in one flush, is refused and prints no statement.
 - No packet is ever dropped. A run is refused as soon as more than 10,000,000 packets, requests and flushes are unfinished at once. Processes, reads and dirty pages don't count.
 - A packet counts from its arrival until the driver has identified it, and then its request takes its place. The driver identifies an interrupt's packets together, once it has spent the time for all of them.
-- A request counts until its server has finished it. A flush counts from its batch's closing until the driver has identified the interrupt that ends it.
+- A request counts until its server has finished it. A flush counts from its batch's closing until the driver has identified the interrupt that ends it. It counts once, however many writers it has.
 - A workload that declares no tenant is refused before it's run, so that's the message even if it would also flood or overflow. A mistake in a line is reported first. A tenant with no work gets its zeros.
+- Periods and prices change neither the run nor the statement. A close forces no flush, ends no turn and splits no batch.
+- Cycles that aren't held belong to the period in which they're spent. A step, switch or timer interrupt that crosses a close is divided there.
+- All of a batch's held cycles, including stray packets' shares, belong to the period in which it's settled. That's when the flusher finishes it, or the driver has identified it. One that's settled exactly at a close belongs to the period that's closing.
+- In the invoices, "after exit" goes with the cycles that it describes.
+- A tenant whose share of a batch is 0 cycles gets no row for that. A run with no busy cycle prints only the heading.
+- The general price covers tenants declared above and below it. A tenant's own price comes after that tenant's declaration. Like any declaration, `period` and `price` end the process or server above them.
+- With `--invoices`, mistakes in lines are reported first, then "no tenant", and then the first tenant with no price, all before the run. A run that passes several limits may get any of their messages.
+- A run is refused for its rows as soon as it's known to need too many, and for an amount once it has ended.
