@@ -321,6 +321,11 @@ test "a flush counts from its batch's closing until its interrupt is identified"
   expect limit_needed("{writer}\npackets 1 to 23 at {time}") == needed
 }
 
+test "a flush counts once, however many writers it has" {
+  writers = List.filled_by(50, at => "process job{at} of ann\nwrite 1")
+  expect limit_needed(writers.join("\n")) == 1
+}
+
 test "processes and their reads don't count as unfinished" {
   expect limit_needed("process one of ann\nread\nprocess two of bob\nread\nsleep 5") == 0
 }
