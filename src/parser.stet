@@ -1,7 +1,7 @@
 // Reads a workload file, whose format is in README.md. Every name is declared before it's used.
 import ./workload {
-  Listener, PortNumber, Process, Request, ScriptId, ServerId, Setting, Step, TenantId, Traffic,
-  Workload, asks_below, has_no_circle,
+  Listener, PortNumber, Price, Process, Request, ScriptId, ServerId, Setting, Step, TenantId,
+  Traffic, Workload, asks_below, has_no_circle,
 }
 
 pub data InvalidLine { line_number: Int, message: Text }
@@ -19,6 +19,8 @@ table Keyword | usage: Str {
   on          | "on REQUEST"
   port        | "port PORT of TENANT to SERVER.REQUEST"
   packets     | "packets COUNT to PORT [at TIME] [every CYCLES]"
+  period      | "period CYCLES"
+  price       | "price CENTS per CYCLES [for TENANT]"
   work        | "work CYCLES"
   sleep       | "sleep CYCLES"
   call        | "call SERVER.REQUEST"
@@ -61,7 +63,10 @@ fn Parser.add_line(edit self, line: [u8]) {
   words = text.words().list()
   first = words.first() else return
   keyword = Keyword.from_name(first) else fail mistake("unknown keyword '{first}'")
-  if keyword is :set | :tenant | :process | :server | :port | :packets { @end_declaration() }
+  if keyword is :set | :tenant | :process | :server | :port | :packets | :period | :price {
+    @end_declaration()
+  }
+
   match (keyword, words[1..]) {
     (:set, [name, cycles]) => @change_setting(name, cycles)
     (:tenant, [name]) => @add_tenant(name)
@@ -70,6 +75,9 @@ fn Parser.add_line(edit self, line: [u8]) {
     (:on, [name]) => @add_request(name)
     (:port, [port, "of", tenant, "to", request]) => @add_listener(port, tenant, request)
     (:packets, [count, "to", port, ..]) => @add_traffic(count, port, words[4..])
+    (:period, [cycles]) => @set_period(cycles)
+    (:price, [cents, "per", cycles]) => @set_general_price(price_from(cents, cycles))
+    (:price, [cents, "per", cycles, "for", name]) => @set_own_price(name, price_from(cents, cycles))
     (:work, [cycles]) => @add_step(:work(number(cycles, least: 0)))
     (:sleep, [cycles]) => @add_step(:sleep(number(cycles, least: 0)))
     (:call, [name]) => @add_step(:call(@request_named(name)))
@@ -147,6 +155,22 @@ fn Parser.add_traffic(edit self, count: Str, port: Str, options: [Str]) {
   })
 }
 
+fn Parser.set_period(edit self, cycles: Str) {
+  if @workload.period is not none { fail mistake("the period is already set") }
+  @workload.period = number(cycles, least: 1)
+}
+
+fn Parser.set_general_price(edit self, price: Price) {
+  if @workload.general_price is not none { fail mistake("the general price is already set") }
+  @workload.general_price = price
+}
+
+fn Parser.set_own_price(edit self, name: Str, price: Price) {
+  tenant = @tenant_named(name)
+  if @workload.own_prices.has(tenant) { fail mistake("the price for '{name}' is already set") }
+  @workload.own_prices[tenant] = price
+}
+
 fn Parser.begin_script(edit self) -> ScriptId {
   @workload.scripts.push([])
   script = ScriptId.at(@workload.scripts, @workload.scripts.size - 1)
@@ -202,6 +226,10 @@ fn number(word: Str, least: Int, most: Int = Int.max_value()) -> Int {
 }
 
 fn port_number(word: Str) -> PortNumber { number(word, least: 1, most: 65_535) }
+
+fn price_from(cents: Str, cycles: Str) -> Price {
+  Price { cents: number(cents, least: 0), per: number(cycles, least: 1) }
+}
 
 fn misuse(keyword: Keyword) -> Mistake { mistake("expected '{keyword.usage}'") }
 

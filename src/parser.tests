@@ -102,3 +102,31 @@ test "a port has one owner, and packets may go to any port" {
   expect parse("{site}\npackets 3 to 23 every 9 at 4").traffic
     == [Traffic { port: 23, count: 3, start: 4, gap: 9 }]
 }
+
+test "reads the period and the prices" {
+  workload = parse("price 0 per 1\ntenant a\ntenant for\nperiod 5_000\nprice 7 per 20 for for")
+  expect workload.period == 5000 and workload.general_price == Price { cents: 0, per: 1 }
+  expect workload.own_prices.map((tenant, price) => (Int(tenant), price))
+    == [(1, Price { cents: 7, per: 20 })]
+}
+
+test "the period and each price are given once at most" {
+  expect refusal("period 5\nperiod 5") == "2: the period is already set"
+  expect refusal("price 1 per 2\nprice 1 per 2") == "2: the general price is already set"
+  expect refusal("tenant a\nprice 1 per 2 for a\nprice 1 per 2\nprice 3 per 4 for a")
+    == "4: the price for 'a' is already set"
+}
+
+test "a mistake in a period or a price is reported" {
+  expect refusal(each("period 0", "price 1 per 0")).starts_with("1: expected a whole number from 1")
+  expect refusal("price -1 per 1").starts_with("1: expected a whole number from 0")
+  expect refusal("period") == "1: expected 'period CYCLES'"
+  expect refusal("price 1 per 2 for") == "1: expected 'price CENTS per CYCLES [for TENANT]'"
+  expect refusal("price 1 per 2 for a\ntenant a") == "1: no tenant 'a' is declared above"
+}
+
+test "a period or a price ends the declaration above it" {
+  line = each("period 5", "price 1 per 2", "price 1 per 2 for a")
+  expect refusal("tenant a\nprocess p of a\n{line}\nwork 1").starts_with("4: a step has to follow")
+  expect refusal("tenant a\nserver s\n{line}\non x") == "4: 'on' has to follow a server"
+}

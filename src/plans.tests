@@ -16,6 +16,8 @@ pub data Process { name: Text, tenant: Text, start: Int, rounds: Int, steps: Lis
 pub data Port { tenant: Text, request: Request }
 pub data Packets { port: Int, count: Int, start: Int, gap: Int }
 
+pub data Price { cents: Int, per: Int }
+
 pub data Plan {
   settings: Map<Text, Int> = Map(),
   tenants: List<Text> = [],
@@ -24,7 +26,9 @@ pub data Plan {
   processes: List<Process> = [],
   ports: Map<Int, Port> = Map(),
   packets: List<Packets> = [],
-  text: Text = "",  // The workload file that says all of this.
+  period: Int? = none,
+  prices: Map<Text, Price> = Map(),  // By tenant. The general price is under "".
+  text: Text = "",                   // The workload file that says all of this.
 }
 
 pub const longest_time = 149  // No cost or time in a plan is more than this.
@@ -55,6 +59,7 @@ pub fn random_plan(seed: u32) -> Plan {
   var rest: List<Declaration> = [:tenant, :tenant, :server, :server, :port, :port, :port]
   rest.grow_by(rng.below(6), :process)
   rest.grow_by(rng.below(4), :packets)
+  rest += [:period, :general_price, :own_price, :own_price]
   for at in 0..setting_ranges.size { rest.push(:setting(at)) }
   rng.shuffle(edit rest)
   for declaration in rest {
@@ -65,13 +70,25 @@ pub fn random_plan(seed: u32) -> Plan {
       :process => plan.add_process(edit rng)
       :port => plan.add_port(edit rng)
       :packets => plan.add_packets(edit rng)
+      :period => plan.add_period(edit rng)
+      :general_price => plan.add_price(edit rng, "")
+      :own_price => plan.add_price(edit rng, pick(edit rng, plan.tenants))
     }
   }
 
   plan
 }
 
-type Declaration = setting(Size) | tenant | server | process | port | packets
+type Declaration =
+  | setting(Size)
+  | tenant
+  | server
+  | process
+  | port
+  | packets
+  | period
+  | general_price
+  | own_price
 
 fn pick<T: Copy>(edit rng: Rng, choices: [T]) -> T { choices[rng.below(choices.size)] }
 
@@ -126,6 +143,22 @@ fn Plan.add_packets(edit self, edit rng: Rng) {
   @text.add("packets {count} to {port}")
   @add_options(edit rng, [("at", start, 0), ("every", gap, 0)])
   @packets.push(Packets { port, count, start, gap })
+}
+
+// Short periods close in the middle of everything, and long ones hold many turns.
+fn Plan.add_period(edit self, edit rng: Rng) {
+  if rng.below(10) == 0 { return }
+  cycles = 1 + rng.below(pick(edit rng, [3, 20, longest_time]))
+  @text.add("period {cycles}\n")
+  @period = cycles
+}
+
+fn Plan.add_price(edit self, edit rng: Rng, tenant: Str) {
+  if @prices.has(tenant) { return }
+  price = Price { cents: rng.below(200), per: 1 + rng.below(50) }
+  @text.add("price {price.cents} per {price.per}")
+  @text.add(if tenant == "" { "\n" } else { " for {tenant}\n" })
+  @prices[tenant] = price
 }
 
 // Ends a line with its options, in either order. One that has its default value is left out.

@@ -5,6 +5,7 @@ pub type TenantId = index of Workload.tenants
 pub type ServerId = index of Workload.servers
 pub type ScriptId = index of Workload.scripts
 pub type Count = Int where it >= 1
+pub type Cents = Int where it >= 0
 pub type PortNumber = Int where 1 <= it <= 65_535
 
 // The machine's costs and delays, in cycles.
@@ -41,6 +42,8 @@ pub data Listener { tenant: TenantId, request: Request }
 // Packets that arrive from outside, `gap` cycles apart.
 pub data Traffic { port: PortNumber, count: Count, start: Cycles, gap: Cycles }
 
+pub data Price { cents: Cents, per: Count }  // `per` is in cycles.
+
 pub data Workload {
   settings: List<Cycles> = Setting.all.map(setting => setting.standard),
   tenants: List<Text> = [],
@@ -49,6 +52,11 @@ pub data Workload {
   processes: List<Process> = [],
   listeners: Map<PortNumber, Listener> = Map(),
   traffic: List<Traffic> = [],
+
+  // These only matter to the invoices.
+  period: Count? = none,
+  general_price: Price? = none,
+  own_prices: Map<TenantId, Price> = Map(),
 
   // How many packets, requests and flushes may be unfinished at once. Only tests change it.
   max_unfinished: Size = 10_000_000,
