@@ -1,6 +1,7 @@
 // The machine's clock, and the books in which each of its busy cycles is entered twice: once by
 // the billing tag that's current, and once by the process that's on the processor.
 import idmap { IdMap }
+import ./periods { Debit, Periods }
 import ./split { Cycles, Weight, is_proportional, split }
 
 pub type AccountId = index of Ledger.accounts
@@ -60,6 +61,7 @@ pub type Ledger {
   pub readonly processes: List<ProcessTime> = [],
   pub readonly tag: Tag? = none,
   pub readonly process: ProcessId? = none,
+  pub readonly periods: Periods? = none,  // These are only kept for invoices.
   pub readonly batches: ProofOnly<List<Batch>> = proof_only([]),
 }
   // Every busy cycle is in exactly one account or hold, and on exactly one process's bill.
@@ -78,7 +80,7 @@ pub type Ledger {
   claim every method except [spend, settle] { (old @accounts).is_prefix_of(@accounts) }
   claim every method except [settle] { @batches == old @batches }
 
-pub fn Ledger.new() -> Ledger { Ledger {} }
+pub fn Ledger.new(take periods: Periods? = none) -> Ledger { Ledger { periods } }
 
 pub fn Ledger.add_account(edit self, name: Str, payer: Payer) -> AccountId {
   claim @accounts == old @accounts + [Account { name, payer }] and Int(result) == old @accounts.size
@@ -187,19 +189,45 @@ pub fn Ledger.spend(edit self, cycles: Cycles) {
       and keeps_other_holds(old @holds, @holds, hold)
   }
 
-  claim never allocates
-
   tag = @tag else panic("a tag is set before any work")
   process = @process else panic("a process is set before any work")
-  @now = @after(cycles)
+  end = @after(cycles)
+  if edit @periods is some(periods) {
+    match tag {
+      :charge(id, activity) => {
+        Container { account, has_exited } = @containers[id]
+        periods.spend(@now, end, debit_to(@accounts, Int(account), activity), has_exited)
+      }
+      :hold(_) => periods.spend(@now, end, debit: none, has_exited: false)
+    }
+  }
+
+  @now = end
   @processes[process].cycles += cycles
+  enter(tag, cycles, @containers, edit @accounts, edit @holds)
+}
+
+// Puts cycles in a tag's account or hold.
+fn enter(
+  tag: Tag,
+  cycles: Cycles,
+  containers: [Container],
+  edit accounts: List<Account>,
+  edit holds: IdMap<Hold>,
+) {
+  claim never allocates
+
   match tag {
     :charge(id, activity) => {
-      container = @containers[id]
-      @accounts[container.account].add_for(container, activity, cycles)
+      container = containers[Int(id)]
+      accounts[Int(container.account)].add_for(container, activity, cycles)
     }
-    :hold(hold) => @holds.at(hold).cycles += cycles
+    :hold(hold) => holds.at(hold).cycles += cycles
   }
+}
+
+fn debit_to(accounts: [Account], account: Size, activity: Activity) -> Debit {
+  Debit { account, payer: accounts[account].payer, activity }
 }
 
 pub fn Ledger.open_hold(edit self) -> HoldId {
@@ -252,6 +280,7 @@ pub fn Ledger.settle(edit self, hold: HoldId, activity: Activity, contributions:
     ..old self,
     accounts: @accounts,
     holds: @holds,
+    periods: @periods,
     batches: @batches,
   })
 
@@ -280,8 +309,15 @@ pub fn Ledger.settle(edit self, hold: HoldId, activity: Activity, contributions:
   if contributions is [only] {
     container = @containers[only.container]
     _ = @holds.remove(hold)
-    @accounts[container.account].add_for(container, activity, cycles)
-    return
+    after_exit = if container.has_exited { cycles } else { 0 }
+    return release(
+      Int(container.account),
+      activity,
+      cycles,
+      after_exit,
+      edit @accounts,
+      edit @periods,
+    )
   }
 
   stakes = stakes_in(contributions, @containers).entry_list()
@@ -314,7 +350,24 @@ pub fn Ledger.settle(edit self, hold: HoldId, activity: Activity, contributions:
     }
 
     after_exit = Int(i128(shares[done]) * stake.value.exited / stake.value.weight)
-    @accounts[stake.key].add(activity, shares[done], after_exit)
+    release(stake.key, activity, shares[done], after_exit, edit @accounts, edit @periods)
+  }
+}
+
+// Charges an account its share of a hold.
+fn release(
+  account: Size,
+  activity: Activity,
+  share: Cycles,
+  after_exit: Cycles,
+  edit accounts: List<Account>,
+  edit periods: Periods?,
+) {
+  proved require after_exit <= share
+
+  accounts[account].add(activity, share, after_exit)
+  if edit periods is some(kept) {
+    kept.charge(debit_to(accounts, account, activity), share, after_exit)
   }
 }
 

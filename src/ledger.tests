@@ -1,8 +1,10 @@
+import ./periods { Charges, Period }
+
 // Two tenants, of which the first has two containers.
 data Books { ledger: Ledger, ann: ContainerId, ann_again: ContainerId, bob: ContainerId }
 
-fn open_books() -> Books {
-  var ledger = Ledger.new()
+fn open_books(take periods: Periods? = none) -> Books {
+  var ledger = Ledger.new(periods)
   first = ledger.add_account("ann", :tenant)
   second = ledger.add_account("bob", :tenant)
   ledger.set_process(ledger.add_process("server", none))
@@ -123,4 +125,51 @@ test "changing tags doesn't slow down as the books grow" {
   }
 
   expect books.ledger.now == 1_000_000 and books.ledger.accounts.last()?.total == 5
+}
+
+fn Books.periods(self) -> List<Period> { @ledger.periods?.list else [] }
+
+fn only(account: Size, charges: Charges) -> Map<Size, Charges> {
+  Map.of_pairs([(account, charges)])
+}
+
+test "spending is divided at each close, and an idle period is left out" {
+  var books = open_books(Periods.new(10))
+  books.ledger.idle_until(17)
+  books.ledger.spend_as(:charge(books.bob, :own), 5)
+  books.ledger.note_exit(books.bob)
+  books.ledger.spend_as(:charge(books.bob, :served), 8)
+  books.ledger.idle_until(95)
+  books.ledger.spend_as(:charge(books.ann, :own), 0)
+  expect books.periods() == [
+    Period { number: 2, tenants: only(1, Charges { own: 3, total: 3 }), busy: 3 },
+    Period {
+      number: 3,
+      tenants: only(1, Charges { own: 2, served: 8, total: 10, after_exit: 8 }),
+      busy: 10,
+    },
+  ]
+}
+
+test "a batch that's settled at a close is all in the period that's closing" {
+  var books = open_books(Periods.new(10))
+  hold = books.ledger.hold_for(20)
+  books.ledger.spend_as(:hold(hold), 0)
+
+  // Bob's share rounds to nothing, so he isn't listed.
+  books.ledger.settle(hold, :flush, [part(books.ann, 99), part(books.bob, 1)])
+  expect books.periods() == [
+    Period { number: 1, held: 10, busy: 10 },
+    Period { number: 2, tenants: only(0, Charges { flushes: 20, total: 20 }), busy: 10 },
+  ]
+}
+
+test "the last period may end after the clock does" {
+  most = Int.max_value()
+  length = each(1, 2, most / 2 + 1, most - 1, most)
+  var books = open_books(Periods.new(length))
+  books.ledger.idle_until(most - 1)
+  books.ledger.spend_as(:charge(books.ann, :own), 1)
+  expect books.periods().map(period => (Int(period.number), Int(period.busy)))
+    == [(most.ceil_div(length), 1)]
 }
