@@ -1,14 +1,14 @@
 // Sets up a kernel for a workload. This is where each process and each port gets its tenant's tag.
 part of kernel
 
-fn boot(workload: Workload) -> Kernel {
+fn boot(workload: Workload, take periods: Periods? = none) -> Kernel {
   proved require has_no_circle(workload.scripts)
 
   claim identical(result.workload, workload) and result.tracks_holds() and result.is_in_order()
   claim every meter: Meter { result.accounted(meter) == demand(workload, meter) }
   claim result.is_within_limit()
 
-  var kernel = Kernel.new(workload)
+  var kernel = Kernel.new(workload, periods)
   for done, process in workload.processes {
     invariant kernel.has_not_started() and kernel.has_right_owners()
     invariant kernel.threads.size == done
@@ -40,7 +40,7 @@ fn boot(workload: Workload) -> Kernel {
 }
 
 // A kernel that has its accounts, and nothing to do yet.
-fn Kernel.new(workload: Workload) -> Kernel {
+fn Kernel.new(workload: Workload, take periods: Periods?) -> Kernel {
   claim identical(result.workload, workload)
     and result.has_not_started()
     and result.threads.is_empty()
@@ -48,7 +48,7 @@ fn Kernel.new(workload: Workload) -> Kernel {
   claim result.has_right_owners() and result.ledger.containers.size == Overhead.all.size
   claim every meter: Meter { result.accounted(meter) == 0 }
 
-  var books = Ledger.new(), overhead = List<ContainerId>()
+  var books = Ledger.new(periods), overhead = List<ContainerId>()
   for done, name in workload.tenants {
     invariant books.accounts.size == done and every account in books.accounts { account.total == 0 }
     invariant begins_with_tenants(workload.tenants[..done], books.accounts)

@@ -6,10 +6,12 @@ import ./demand {
   Meter, charges_what_is_caused, cycles_of, demand, divides_by_what_is_caused, packet_demand,
   process_demand, script_demand, steps_demand, steps_of, traffic_demand,
 }
+import ./invoices { Invoices, prices_in }
 import ./ledger {
   Account, AccountId, Batch, ClockOverflow, Container, ContainerId, Contribution, HoldId, Ledger,
   ProcessId, Tag, is_charged_for, weight_of,
 }
+import ./periods { Periods }
 import ./split { Cycles, Weight }
 import ./statement { Statement }
 import ./timeline { Timeline }
@@ -89,18 +91,29 @@ pub fn run(workload: Workload) -> Statement {
 
   claim if succeeds { charges_what_is_caused(workload, result.accounts) }
 
-  Statement.of(run_to_end(workload))
+  Statement.of(run_to_end(workload, periods: none))
+}
+
+pub fn invoice(workload: Workload) -> Invoices {
+  proved require has_no_circle(workload.scripts)
+  proved require not workload.tenants.is_empty()
+
+  prices = prices_in(workload)
+
+  // If there's no period, the first lasts as long as the clock does.
+  periods = Periods.new(workload.period else Int.max_value())
+  Invoices.of(run_to_end(workload, periods), prices)
 }
 
 // Runs a workload until there's nothing left to do.
-fn run_to_end(workload: Workload) -> Ledger {
+fn run_to_end(workload: Workload, take periods: Periods?) -> Ledger {
   proved require has_no_circle(workload.scripts)
 
   claim if succeeds { result.holds.size() == 0 }
   claim if succeeds { charges_what_is_caused(workload, result.accounts) }
   claim if succeeds { divides_by_what_is_caused(workload, result) }
 
-  var kernel = boot(workload)
+  var kernel = boot(workload, periods)
   while kernel.advance() {
     // The claims rest on these, which holds.stet, audit.stet and backlog.stet explain.
     invariant kernel.tracks_holds()

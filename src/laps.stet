@@ -15,7 +15,12 @@ fn Kernel.run_quiet_laps(edit self) {
   if @turns_since_look < @ready.size { return }
   @turns_since_look = 0
 
-  laps = @quiet_laps()
+  var laps = @quiet_laps()
+  if @ledger.periods is some(periods) {
+    // The cycles below are spent out of order, so they all have to be in one period.
+    laps = min(laps, times_below(periods.time_to_close(@ledger.now), @lap_cycles()))
+  }
+
   if laps == 0 { return }
   for at in 0..@ready.size {
     invariant @tracks_holds() and @running is none
@@ -37,14 +42,18 @@ fn Kernel.run_quiet_laps(edit self) {
 // How many laps will be over before any step is done, an event is due or the clock ends.
 fn Kernel.quiet_laps(self) -> Int {
   quantum = @workload.get(:quantum)
-  turn = i128(@workload.get(:switch)) + quantum + @workload.get(:timer)
   time_left = (@timeline.next_time() else Int.max_value()) - @ledger.now
-  var laps = times_below(time_left, turn * @ready.size)
+  var laps = times_below(time_left, @lap_cycles())
   for thread in @ready {
     laps = min(laps, times_below(@step_cost(thread) - @threads[thread].spent, quantum))
   }
 
   laps
+}
+
+fn Kernel.lap_cycles(self) -> i128 {
+  turn = i128(@workload.get(:switch)) + @workload.get(:quantum) + @workload.get(:timer)
+  turn * @ready.size
 }
 
 // How many times `size` fits in `limit`, with something left over.

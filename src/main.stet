@@ -1,9 +1,10 @@
-// whocaused [FILE]
+// whocaused [--invoices] [FILE]
 //
-// Runs a workload on the simulated kernel, and prints the statement.
+// Runs a workload on the simulated kernel, and prints the statement or the invoices.
 import cli
 import io
 import system
+import ./invoices { AmountTooLarge, Invoices, NoPrice }
 import ./kernel { Flood, TooManyPages }
 import ./ledger { ClockOverflow }
 import ./parser { InvalidLine }
@@ -11,16 +12,21 @@ import ./parser { InvalidLine }
 // Runs tenants' workloads on a simulated kernel, and charges shared work to whoever caused it.
 data Options {
   file: cli.FileOrDash?,  // the workload, which is read from standard input if there's no file
+  // print each period's invoices as comma-separated rows, in place of the statement
+  invoices: Bool,
 }
 
 Options is cli.Cli { file as "FILE" }
 
 data NoTenant {}
 
-fn statement_for(input: [u8]) -> Text {
+type Output = statement(Text) | invoices(Invoices)
+
+fn output_for(input: [u8], options: Options) -> Output {
   workload = parser.parse(input)
   if workload.tenants.is_empty() { fail NoTenant {} }
-  kernel.run(workload).text()
+  if options.invoices { return :invoices(kernel.invoice(workload)) }
+  :statement(kernel.run(workload).text())
 }
 
 // Prints the message on standard error, with any control characters escaped, and returns the code.
@@ -34,7 +40,7 @@ fn main() -> u8 {
     return report_error(2, "{e}")
   }
 
-  output = statement_for(input) catch e {
+  output = output_for(input, options) catch e {
     return report_error(1, match e {
       InvalidLine(line) => "line {line.line_number}: {line.message}"
       NoTenant(_) => "the workload declares no tenant"
@@ -42,10 +48,16 @@ fn main() -> u8 {
       TooManyPages(_) => "a flush would have more than {Int.max_value()} pages"
       Flood(flood) =>
         "more than {flood.limit.with_commas()} packets, requests and flushes are waiting at once"
+      NoPrice(missing) => "tenant '{missing.tenant}' has no price"
+      AmountTooLarge(large) =>
+        "the amounts for tenant '{large.tenant}' would add up to more than {Int.max_value()} cents"
     })
   }
 
-  io.with_stdout(add => add(output)) catch e {
+  io.with_stdout(add => match output {
+    :statement(text) => add(text)
+    :invoices(invoices) => invoices.write(add)
+  }) catch e {
     return report_error(3, "the output is incomplete: {e.text()}")
   }
 

@@ -298,3 +298,243 @@ test "a stray packet takes its share of the switch to the driver" with scenarios
     The bill by process leaves 100.0% of the busy cycles billed to nobody.
     """)
 }
+
+const heading =
+  "period,payer,own work,in servers,switches,interrupts,flushes,total,after exit,amount"
+
+fn expect_invoices(workload: Str, rows: Str) {
+  with_tool(() => {
+    expect run_command("--invoices", input: workload)
+      == CommandResult { exit_code: 0, stdout: "{heading}\n{rows}\n" }
+  })
+}
+
+test "a step or a switch that crosses a close is divided there" with scenarios {
+  workload = """
+    period 5_000
+    price 100 per 1_000
+    tenant a
+    tenant b
+    tenant quiet
+    price 250 per 1_000 for b
+    server db
+      on get
+        work 4_000
+    process p of a
+      work 1_000
+      send db.get
+    process q of b
+      call db.get
+    """
+  expect_invoices(workload, """
+    1,a,1300,0,1900,0,0,3200,400,3.20
+    1,b,300,0,1500,0,0,1800,0,4.50
+    1,declared overhead,,,,,,0,,
+    1,held at close,,,,,,0,,
+    1,busy cycles,,,,,,5000,,
+    2,a,0,3900,1100,0,0,5000,5000,5.00
+    2,declared overhead,,,,,,0,,
+    2,held at close,,,,,,0,,
+    2,busy cycles,,,,,,5000,,
+    3,a,0,100,0,0,0,100,100,0.10
+    3,b,0,4000,900,0,0,4900,0,12.25
+    3,declared overhead,,,,,,0,,
+    3,held at close,,,,,,0,,
+    3,busy cycles,,,,,,5000,,
+    4,b,0,0,600,0,0,600,0,1.50
+    4,declared overhead,,,,,,0,,
+    4,held at close,,,,,,0,,
+    4,busy cycles,,,,,,600,,
+    """)
+
+  // The statement takes no notice of the period or the prices.
+  expect_statement(workload, """
+    Charges by cause
+    tenant  own work  in servers  switches  interrupts  flushes  total  after exit
+    a          1,300       4,000     3,000           0        0  8,300       5,500
+    b            300       4,000     3,000           0        0  7,300           0
+    quiet          0           0         0           0        0      0           0
+
+    Declared overhead
+    kind              cycles
+    context switches       0
+    timer interrupts       0
+    stray packets          0
+
+    Bill by process
+    process    billed to  cycles
+    [kernel]   (nobody)    6,000
+    p          a           1,300
+    q          b             300
+    db         (nobody)    8,000
+    [driver]   (nobody)        0
+    [flusher]  (nobody)        0
+
+    The two bills compared
+    payer              by cause  by process  difference
+    a                     8,300       1,300       7,000
+    b                     7,300         300       7,000
+    quiet                     0           0           0
+    declared overhead         0           0           0
+    billed to nobody          0      14,000     -14,000
+    busy cycles          15,600      15,600           0
+
+    The machine was busy for 15,600 cycles, and idle for 0.
+    The bill by process leaves 89.7% of the busy cycles billed to nobody.
+    """)
+}
+
+test "a flush is held across a close, and idle periods are left out" with scenarios {
+  workload = """
+    period 505_000
+    price 1 per 100
+    tenant a
+    tenant b
+    process p of a
+      write 3
+    process q of b
+      write 4
+      sleep 3_000_000
+    """
+  expect_invoices(workload, """
+    1,a,0,0,1500,0,0,1500,0,0.15
+    1,b,0,0,1500,0,0,1500,0,0.15
+    1,declared overhead,,,,,,0,,
+    1,held at close,,,,,,0,,
+    1,busy cycles,,,,,,3000,,
+    2,declared overhead,,,,,,0,,
+    2,held at close,,,,,,8500,,
+    2,busy cycles,,,,,,8500,,
+    3,a,0,0,0,1843,10414,12257,12257,1.22
+    3,b,0,0,0,2457,13886,16343,0,1.63
+    3,declared overhead,,,,,,0,,
+    3,held at close,,,,,,0,,
+    3,busy cycles,,,,,,20100,,
+    6,b,0,0,1500,0,0,1500,0,0.15
+    6,declared overhead,,,,,,0,,
+    6,held at close,,,,,,0,,
+    6,busy cycles,,,,,,1500,,
+    """)
+}
+
+test "an interrupt that's settled exactly at a close is in the closing period" with scenarios {
+  workload = """
+    period 2_550
+    price 1 per 2_000
+    tenant a
+    server web
+      on get
+        work 3_000
+    port 80 of a to web.get
+    packets 1 to 80
+    packets 1 to 23
+    """
+  expect_invoices(workload, """
+    1,declared overhead,,,,,,0,,
+    1,held at close,,,,,,2550,,
+    1,busy cycles,,,,,,2550,,
+    2,a,0,0,0,2550,0,2550,0,0.01
+    2,declared overhead,,,,,,2550,,
+    2,held at close,,,,,,0,,
+    2,busy cycles,,,,,,2550,,
+    3,a,0,1050,1500,0,0,2550,0,0.01
+    3,declared overhead,,,,,,0,,
+    3,held at close,,,,,,0,,
+    3,busy cycles,,,,,,2550,,
+    4,a,0,1950,0,0,0,1950,0,0.01
+    4,declared overhead,,,,,,0,,
+    4,held at close,,,,,,0,,
+    4,busy cycles,,,,,,1950,,
+    """)
+}
+
+test "without a period, the whole run is one, and a large amount is exact" with scenarios {
+  workload = """
+    tenant a
+    tenant free
+    price 9_000_000_000_000 per 7_000_000_000_000 for a
+    price 0 per 1 for free
+    process p of a
+      work 5_000_000_000_000_000_000
+    process q of free at 6_000_000_000_000_000_000
+      work 10
+    """
+  expect_invoices(workload, """
+    1,a,5000000000000000000,0,1500,0,0,5000000000000001500,0,64285714285714305.00
+    1,free,10,0,1500,0,0,1510,0,0.00
+    1,declared overhead,,,,,,0,,
+    1,held at close,,,,,,0,,
+    1,busy cycles,,,,,,5000000000000003010,,
+    """)
+}
+
+test "two tenants that each compute for a month get their invoices promptly" with scenarios {
+  workload = """
+    period 7_776_000_000_000_000
+    price 1 per 3_000_000_000_000
+    tenant a
+    tenant b
+    process p of a
+      work 7_776_000_000_000_000
+    process q of b
+      work 7_776_000_000_000_000
+    """
+  expect_invoices(workload, """
+    1,a,3811764705900000,0,1500,0,0,3811764705901500,0,12.70
+    1,b,3811764705864500,0,1500,0,0,3811764705866000,0,12.70
+    1,declared overhead,,,,,,152470588232500,,
+    1,held at close,,,,,,0,,
+    1,busy cycles,,,,,,7776000000000000,,
+    2,a,3811764705900000,0,0,0,0,3811764705900000,0,12.71
+    2,b,3811764705864000,0,0,0,0,3811764705864000,0,12.71
+    2,declared overhead,,,,,,152470588236000,,
+    2,held at close,,,,,,0,,
+    2,busy cycles,,,,,,7776000000000000,,
+    3,a,152470588200000,0,0,0,0,152470588200000,0,0.51
+    3,b,152470588271500,0,0,0,0,152470588271500,0,0.51
+    3,declared overhead,,,,,,6098823527500,,
+    3,held at close,,,,,,0,,
+    3,busy cycles,,,,,,311039999999000,,
+    """)
+}
+
+test "a run with no busy cycle has only the heading" with scenarios {
+  with_tool(() => {
+    expect run_command("--invoices", input: "tenant a\nprice 1 per 1")
+      == CommandResult { exit_code: 0, stdout: "{heading}\n" }
+  })
+}
+
+fn expect_no_invoices(workload: Str, message: Str) {
+  with_tool(() => {
+    expect run_command("--invoices", input: workload)
+      == CommandResult { exit_code: 1, stderr: "whocaused: {message}\n" }
+  })
+}
+
+test "a missing price is reported after a mistake or no tenant, and before the run" with scenarios {
+  unpriced = "tenant a\ntenant quiet\nprice 5 per 1_000 for a\nprocess p of a\n  work 10\n"
+  (workload, message) = each(
+    (unpriced, "tenant 'quiet' has no price"),
+    ("{unpriced}work {Int.max_value()}", "tenant 'quiet' has no price"),
+    ("{unpriced}oops", "line 6: unknown keyword 'oops'"),
+    ("period 5", "the workload declares no tenant"),
+  )
+  expect_no_invoices(workload, message)
+}
+
+test "too large an amount stops the invoices, and not the statement" with scenarios {
+  workload = "period 1\nprice {Int.max_value() / 99} per 1\n{small}"
+  expect_no_invoices(
+    workload,
+    "the amounts for tenant 'ann' would add up to more than 9223372036854775807 cents",
+  )
+  with_tool(() => { expect run_command("", input: workload) == run_command("in") })
+}
+
+test "a run that overflows the clock gets no invoices" with scenarios {
+  expect_no_invoices(
+    "period 10\nprice 1 per 1\n{small}sleep {Int.max_value()}",
+    "the workload runs past cycle 9223372036854775807, where the clock ends",
+  )
+}
