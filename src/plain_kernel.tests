@@ -19,6 +19,10 @@ pub data Bills {
   idle: Int = 0,
 }
 
+// Which cycles were busy, and what was charged as each one ended. The clock's first is cycle 1.
+pub data Journal { busy: List<Int> = [], entries: List<Entry> = [] }
+pub data Entry { cycle: Int, payer: Text, column: Text, cycles: Int, after_exit: Int }
+
 // `process` is empty if no process asked for the work.
 data Requester { payer: Text, process: Text = "" }
 type Parts = List<(Requester, Int)>
@@ -41,6 +45,7 @@ type Alarm = start(Size) | wake(Text) | disk(Signal) | packet(traffic: Size, num
 data Machine {
   plan: Plan,
   bills: Bills = Bills {},
+  journal: Journal = Journal {},
   alarms: List<(Int, Alarm)> = [],
   tasks: Map<Text, List<Task>> = Map(),
   ready: List<Text> = [],
@@ -56,6 +61,8 @@ data Machine {
 }
 
 pub fn run_plainly(plan: Plan) -> Bills { run_machine(plan).bills }
+
+pub fn journal_of(plan: Plan) -> Journal { run_machine(plan).journal }
 
 // The most packets, requests and flushes that are ever unfinished at once.
 pub fn most_unfinished(plan: Plan) -> Int { run_machine(plan).most_unfinished }
@@ -174,10 +181,12 @@ fn Machine.switch_to(edit self, thread: Str) {
   cycles = @setting("switch")
   if @stopped_by_timer.has(thread) { return @overhead("context switches", cycles) }
 
-  @use(cycles)
   match @tasks[thread][0].effect {
-    :step(who, _) | :exit(who) | :reply(who, _) => @charge("switches", cycles, [(who, 1)])
-    :identify(_) | :flush(_, _) => @tasks[thread][0].switch += cycles
+    :step(who, _) | :exit(who) | :reply(who, _) => @use_for(who, "switches", cycles)
+    :identify(_) | :flush(_, _) => {
+      @use(cycles)
+      @tasks[thread][0].switch += cycles
+    }
   }
 }
 
@@ -260,15 +269,22 @@ fn Machine.deliver(edit self, signal: Signal) -> Parts {
 }
 
 fn Machine.use(edit self, cycles: Int) {
+  for cycle in 1..=cycles { @journal.busy.push(@now() + cycle) }
   @bills.busy += cycles
   if cycles > 0 {
     @bills.by_process.get_or_insert(@running else "[kernel]", 0) += cycles
   }
 }
 
+fn Machine.use_for(edit self, who: Requester, column: Str, cycles: Int) {
+  for _ in 0..cycles {
+    @use(1)
+    @charge(column, 1, [(who, 1)])
+  }
+}
+
 fn Machine.overhead(edit self, kind: Str, cycles: Int) {
-  @use(cycles)
-  @charge("own", cycles, [(Requester { payer: kind }, 1)])
+  @use_for(Requester { payer: kind }, "own", cycles)
 }
 
 // Hands out the cycles one at a time, each to the payer that's furthest below its exact share.
@@ -286,8 +302,10 @@ fn Machine.charge(edit self, column: Str, cycles: Int, parts: Parts) {
     if shares[at] == 0 { continue }
     gone =
       parts.sum(((who, n)) => if who.payer == payer and @exited.has(who.process) { n } else { 0 })
+    after_exit = shares[at] * gone / weights[at]
+    @journal.entries.push(Entry { cycle: @now(), payer, column, cycles: shares[at], after_exit })
     edit charges = @bills.by_cause.get_or_insert(payer, Charges {})
-    charges.after_exit += shares[at] * gone / weights[at]
+    charges.after_exit += after_exit
     match column {
       "own" => charges.own += shares[at]
       "served" => charges.served += shares[at]
