@@ -33,6 +33,7 @@ data Tab { cycles: Cycles = 0, cents: Cents = 0 }
 
 pub fn Invoices.of(ledger: Ledger, prices: [Price]) -> Invoices {
   periods = ledger.periods else panic("a ledger that's invoiced keeps its periods")
+  periods.check_rows(ledger.now, ledger.now)
   names = ledger.accounts.map(account => account.name)
   var tabs = List.filled(prices.size, Tab {}), list = List<Invoice>()
   for period in periods.list { list.push(invoice_for(period, names, prices, edit tabs)) }

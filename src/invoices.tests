@@ -14,7 +14,7 @@ test "the first tenant with no price is named" {
 
 // The amounts, as they're printed, of a tenant that works through periods of the same length.
 fn amounts_for(cycles: Cycles, length: Count, price: Price) -> List<Text> {
-  var books = Ledger.new(Periods.new(length)), printed = List<u8>()
+  var books = Ledger.new(Periods.new(length, max_rows: 99)), printed = List<u8>()
   ann = books.add_account("ann", :tenant)
   books.set_process(books.add_process("job", ann))
   books.set_tag(:charge(books.add_container(ann), :own))

@@ -101,7 +101,7 @@ pub fn invoice(workload: Workload) -> Invoices {
   prices = prices_in(workload)
 
   // If there's no period, the first lasts as long as the clock does.
-  periods = Periods.new(workload.period else Int.max_value())
+  periods = Periods.new(workload.period else Int.max_value(), workload.max_rows)
   Invoices.of(run_to_end(workload, periods), prices)
 }
 

@@ -1,5 +1,6 @@
 import ./ledger { Account, ClockOverflow }
 import ./parser { parse }
+import ./periods { TooManyRows }
 
 // Runs a workload of the tenants ann and bob, in which a context switch costs 10 cycles.
 fn simulate_with(lines: Str) -> Statement {
@@ -328,4 +329,40 @@ test "a flush counts once, however many writers it has" {
 
 test "processes and their reads don't count as unfinished" {
   expect limit_needed("process one of ann\nread\nprocess two of bob\nread\nsleep 5") == 0
+}
+
+// Each of these would be far over its time limit, if it ran as far as its next close.
+test "a run stops at the row that's one too many, in the middle of a period" {
+  (max_rows, rest) = each((2, ""), (3, ""), (4, "port 80 of bob to web.page\npackets 1 to 80"))
+  workload = parse("""
+    price 1 per 1
+    tenant ann
+    tenant bob
+    server web
+      on page
+    process job of ann repeat 1_000_000_000_000
+      work 1
+    {rest}
+    """)
+  expect invoice(Workload { ..workload, max_rows }) fails TooManyRows { .. }
+}
+
+test "many long steps are refused for their rows before they're run through" {
+  jobs = List.filled_by(2000, at => "process job{at} of ann\nwork 1_000_000_000_000_000")
+  workload = parse("period 1_000_000_000\nprice 1 per 1\ntenant ann\n{jobs.join("\n")}")
+  expect invoice(workload) fails TooManyRows { limit: 1_000_000 }
+}
+
+test "idle periods take no time, and have no rows" {
+  workload = parse("""
+    period 1
+    price 1 per 1
+    set switch 0
+    tenant ann
+    process job of ann repeat 2
+      sleep 1_000_000_000_000_000_000
+      work 1
+    """)
+  expect invoice(Workload { ..workload, max_rows: 8 }).list.map(each => Int(each.period))
+    == [1_000_000_000_000_000_001, 2_000_000_000_000_000_002]
 }

@@ -17,6 +17,9 @@ fn Kernel.run_quiet_laps(edit self) {
 
   var laps = @quiet_laps()
   if @ledger.periods is some(periods) {
+    // Each close takes a lap of single turns, so it could be long before the rows ran out.
+    periods.check_rows(@ledger.now, Int(@lap_cycles() * laps) + @ledger.now)
+
     // The cycles below are spent out of order, so they all have to be in one period.
     laps = min(laps, times_below(periods.time_to_close(@ledger.now), @lap_cycles()))
   }

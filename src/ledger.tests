@@ -134,7 +134,7 @@ fn only(account: Size, charges: Charges) -> Map<Size, Charges> {
 }
 
 test "spending is divided at each close, and an idle period is left out" {
-  var books = open_books(Periods.new(10))
+  var books = open_books(Periods.new(10, max_rows: 99))
   books.ledger.idle_until(17)
   books.ledger.spend_as(:charge(books.bob, :own), 5)
   books.ledger.note_exit(books.bob)
@@ -152,7 +152,7 @@ test "spending is divided at each close, and an idle period is left out" {
 }
 
 test "a batch that's settled at a close is all in the period that's closing" {
-  var books = open_books(Periods.new(10))
+  var books = open_books(Periods.new(10, max_rows: 99))
   hold = books.ledger.hold_for(20)
   books.ledger.spend_as(:hold(hold), 0)
 
@@ -167,7 +167,7 @@ test "a batch that's settled at a close is all in the period that's closing" {
 test "the last period may end after the clock does" {
   most = Int.max_value()
   length = each(1, 2, most / 2 + 1, most - 1, most)
-  var books = open_books(Periods.new(length))
+  var books = open_books(Periods.new(length, max_rows: 99))
   books.ledger.idle_until(most - 1)
   books.ledger.spend_as(:charge(books.ann, :own), 1)
   expect books.periods().map(period => (Int(period.number), Int(period.busy)))

@@ -8,6 +8,7 @@ import ./invoices { AmountTooLarge, Invoices, NoPrice }
 import ./kernel { Flood, TooManyPages }
 import ./ledger { ClockOverflow }
 import ./parser { InvalidLine }
+import ./periods { TooManyRows }
 
 // Runs tenants' workloads on a simulated kernel, and charges shared work to whoever caused it.
 data Options {
@@ -49,6 +50,7 @@ fn main() -> u8 {
       Flood(flood) =>
         "more than {flood.limit.with_commas()} packets, requests and flushes are waiting at once"
       NoPrice(missing) => "tenant '{missing.tenant}' has no price"
+      TooManyRows(rows) => "the invoices would have more than {rows.limit.with_commas()} rows"
       AmountTooLarge(large) =>
         "the amounts for tenant '{large.tenant}' would add up to more than {Int.max_value()} cents"
     })

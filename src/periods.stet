@@ -26,12 +26,18 @@ pub data Period {
 // The account that some cycles go to, and its column.
 pub data Debit { account: Size, payer: Payer, activity: Activity }
 
+pub data TooManyRows { limit: Size }
+
+const closing_rows = 3  // A period's overhead, held cycles and busy cycles.
+
 pub type Periods {
   pub readonly length: Count,
   pub readonly list: List<Period> = [],  // Those that have a busy cycle, in order.
+  pub readonly rows: Size = 0,           // What those come to in the invoices.
+  pub readonly max_rows: Size,
 }
 
-pub fn Periods.new(length: Count) -> Periods { Periods { length } }
+pub fn Periods.new(length: Count, max_rows: Size) -> Periods { Periods { length, max_rows } }
 
 // The period of the cycle that begins at `time`.
 fn Periods.number_at(self, time: Cycles) -> Count { time / @length + 1 }
@@ -41,8 +47,21 @@ pub fn Periods.time_to_close(self, time: Cycles) -> Count { @length - time % @le
 
 fn Periods.held(self) -> Cycles { @list.last()?.held else 0 }
 
+// Fails if there are too many rows, or will be once the machine has been busy from `start` to
+// `end`. A tenant's row only counts once it has been charged.
+pub fn Periods.check_rows(self, start: Cycles, end: Cycles) {
+  var new_periods = 0
+  if start < end {
+    first = @number_at(start)
+    new_periods = @number_at(end - 1) - first + Int(@list.last()?.number != first)
+  }
+
+  if i128(new_periods) * closing_rows + @rows > @max_rows { fail TooManyRows { limit: @max_rows } }
+}
+
 // Enters a busy stretch, divided at each close. Its cycles stay held if there's no debit.
 pub fn Periods.spend(edit self, start: Cycles, end: Cycles, debit: Debit?, has_exited: Bool) {
+  @check_rows(start, end)
   var time = start
   while time < end {
     cycles = min(end - time, @time_to_close(time))
@@ -56,7 +75,11 @@ pub fn Periods.spend(edit self, start: Cycles, end: Cycles, debit: Debit?, has_e
 }
 
 fn Periods.hold(edit self, number: Count, cycles: Cycles) {
-  if @list.last()?.number != number { @list.push(Period { number, held: @held() }) }
+  if @list.last()?.number != number {
+    @list.push(Period { number, held: @held() })
+    @rows += closing_rows
+  }
+
   edit period = @list[@list.size - 1]
   period.busy += cycles
   period.held += cycles
@@ -69,8 +92,11 @@ pub fn Periods.charge(edit self, debit: Debit, cycles: Cycles, after_exit: Cycle
   period.held -= cycles
   match debit.payer {
     :overhead => period.overhead += cycles
-    :tenant => period.tenants.get_or_insert(debit.account, Charges {})
-      .add(debit.activity, cycles, after_exit)
+    :tenant => {
+      if not period.tenants.has(debit.account) { @rows += 1 }
+      edit charges = period.tenants.get_or_insert(debit.account, Charges {})
+      charges.add(debit.activity, cycles, after_exit)
+    }
   }
 }
 

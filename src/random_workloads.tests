@@ -3,6 +3,7 @@ import ./invoices { Invoices }
 import ./kernel { Flood }
 import ./ledger { ClockOverflow }
 import ./parser { parse }
+import ./periods { TooManyRows }
 import ./plain_invoices { plain_invoices }
 import ./plain_kernel { Bills, Charges, journal_of, most_unfinished, run_plainly }
 import ./plain_statement { plain_statement }
@@ -96,6 +97,16 @@ test "a run is refused just if more than the limit is unfinished at once" (seed:
   expect kernel.run(Workload { ..workload, max_unfinished: most }) == kernel.run(workload)
   if most > 0 {
     expect kernel.run(Workload { ..workload, max_unfinished: most - 1 }) fails Flood { .. }
+  }
+}
+
+test "invoices are refused just if they'd have more rows than the limit" (seed: u32) {
+  workload = parse(random_plan(seed).text)
+  rows = rows_of(kernel.invoice(workload))
+  needed = rows.size - 1
+  expect rows_of(kernel.invoice(Workload { ..workload, max_rows: needed })) == rows
+  if needed > 0 {
+    expect kernel.invoice(Workload { ..workload, max_rows: needed - 1 }) fails TooManyRows { .. }
   }
 }
 

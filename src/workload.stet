@@ -60,6 +60,9 @@ pub data Workload {
 
   // How many packets, requests and flushes may be unfinished at once. Only tests change it.
   max_unfinished: Size = 10_000_000,
+
+  // How many rows the invoices may have under their heading. Only tests change it.
+  max_rows: Size = 1_000_000,
 }
 
 pub fn Workload.get(self, setting: Setting) -> Cycles { @settings[Int(setting)] }
