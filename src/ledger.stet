@@ -1,5 +1,6 @@
 // The machine's clock, and the books in which each of its busy cycles is entered twice: once by
 // the billing tag that's current, and once by the process that's on the processor.
+import hint
 import idmap { IdMap }
 import ./periods { Debit, Periods }
 import ./split { Cycles, Weight, is_proportional, split }
@@ -191,15 +192,23 @@ pub fn Ledger.spend(edit self, cycles: Cycles) {
 
   tag = @tag else panic("a tag is set before any work")
   process = @process else panic("a process is set before any work")
+  if @periods is not none { return @spend_by_period(tag, process, cycles) }
+  @now = @after(cycles)
+  @processes[process].cycles += cycles
+  enter(tag, cycles, @containers, edit @accounts, edit @holds)
+}
+
+// This is kept apart so that it doesn't slow down a run that has no periods.
+fn Ledger.spend_by_period(edit self, tag: Tag, process: ProcessId, cycles: Cycles) {
+  hint.no_inline()
   end = @after(cycles)
-  if edit @periods is some(periods) {
-    match tag {
-      :charge(id, activity) => {
-        Container { account, has_exited } = @containers[id]
-        periods.spend(@now, end, debit_to(@accounts, Int(account), activity), has_exited)
-      }
-      :hold(_) => periods.spend(@now, end, debit: none, has_exited: false)
+  edit periods = @periods else panic("the caller has seen them")
+  match tag {
+    :charge(id, activity) => {
+      Container { account, has_exited } = @containers[id]
+      periods.spend(@now, end, debit_to(@accounts, Int(account), activity), has_exited)
     }
+    :hold(_) => periods.spend(@now, end, debit: none, has_exited: false)
   }
 
   @now = end
