@@ -3,6 +3,7 @@ part of kernel
 
 fn boot(workload: Workload, take periods: Periods? = none) -> Kernel {
   proved require has_no_circle(workload.scripts)
+  proved require if periods is some(given) { given.list.is_empty() }
 
   claim identical(result.workload, workload) and result.tracks_holds() and result.is_in_order()
   claim every meter: Meter { result.accounted(meter) == demand(workload, meter) }
@@ -41,6 +42,8 @@ fn boot(workload: Workload, take periods: Periods? = none) -> Kernel {
 
 // A kernel that has its accounts, and nothing to do yet.
 fn Kernel.new(workload: Workload, take periods: Periods?) -> Kernel {
+  proved require if periods is some(given) { given.list.is_empty() }
+
   claim identical(result.workload, workload)
     and result.has_not_started()
     and result.threads.is_empty()

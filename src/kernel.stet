@@ -108,6 +108,7 @@ pub fn invoice(workload: Workload) -> Invoices {
 // Runs a workload until there's nothing left to do.
 fn run_to_end(workload: Workload, take periods: Periods?) -> Ledger {
   proved require has_no_circle(workload.scripts)
+  proved require if periods is some(given) { given.list.is_empty() }
 
   claim if succeeds { result.holds.size() == 0 }
   claim if succeeds { charges_what_is_caused(workload, result.accounts) }

@@ -2,7 +2,7 @@
 // the billing tag that's current, and once by the process that's on the processor.
 import hint
 import idmap { IdMap }
-import ./periods { Debit, Periods }
+import ./periods { Column, Debit, Periods, charges_as_spent }
 import ./split { Cycles, Weight, is_proportional, split }
 
 pub type AccountId = index of Ledger.accounts
@@ -28,6 +28,18 @@ pub type Account {
 }
   claim @total == @own + @served + @switches + @interrupts + @flushes
   claim @after_exit <= @total
+
+pub spec fn Account.cycles_in(self, column: Column) -> Int {
+  match column {
+    :activity(:own) => @own
+    :activity(:served) => @served
+    :activity(:switch) => @switches
+    :activity(:interrupt) => @interrupts
+    :activity(:flush) => @flushes
+    :total => @total
+    :after_exit => @after_exit
+  }
+}
 
 // The time that a process has had on the processor. A shared process is billed to nobody.
 pub data ProcessTime { name: Text, billed_to: AccountId?, cycles: Cycles = 0 }
@@ -70,6 +82,13 @@ pub type Ledger {
     == @now - @idle
   claim @processes.sum(process => process.cycles) == @now - @idle
 
+  // At every moment, the periods have just what the tenants have been charged, and what's held.
+  claim if @periods is some(periods) {
+    has_same_charges(periods, @accounts)
+      and periods.held() == @holds.values.sum(hold => hold.cycles)
+      and (periods.held() == 0 or periods.is_open_at(@now))
+  }
+
   // A container belongs to the same account for good, whether or not its requester has exited.
   claim every method {
     @containers.size >= old @containers.size and every i in 0..old @containers.size {
@@ -78,10 +97,27 @@ pub type Ledger {
   }
 
   // Only spending and settling change what an account has been charged.
-  claim every method except [spend, settle] { (old @accounts).is_prefix_of(@accounts) }
+  claim every method except [spend, spend_by_period, settle] {
+    (old @accounts).is_prefix_of(@accounts)
+  }
   claim every method except [settle] { @batches == old @batches }
 
-pub fn Ledger.new(take periods: Periods? = none) -> Ledger { Ledger { periods } }
+spec fn has_same_charges(periods: Periods, accounts: [Account]) -> Bool {
+  every at: Int, column: Column {
+    periods.charged(at, column)
+      == if accounts.get(at) is some(account) and account.payer is :tenant {
+        account.cycles_in(column)
+      } else {
+        0
+      }
+  }
+}
+
+pub fn Ledger.new(take periods: Periods? = none) -> Ledger {
+  proved require if periods is some(given) { given.list.is_empty() }
+
+  Ledger { periods }
+}
 
 pub fn Ledger.add_account(edit self, name: Str, payer: Payer) -> AccountId {
   claim @accounts == old @accounts + [Account { name, payer }] and Int(result) == old @accounts.size
@@ -143,6 +179,9 @@ pub fn Ledger.after(self, cycles: Cycles) -> Cycles {
 pub fn Ledger.idle_until(edit self, time: Cycles) {
   require time >= @now
 
+  // So a batch is always settled in a period that has a busy cycle.
+  proved require @holds.size() == 0
+
   claim identical(self, Ledger { ..old self, now: time, idle: @idle })
 
   @idle += time - @now
@@ -151,7 +190,8 @@ pub fn Ledger.idle_until(edit self, time: Cycles) {
 
 // Keeps the processor busy for a number of cycles, under the current tag and process.
 pub fn Ledger.spend(edit self, cycles: Cycles) {
-  claim fails == (old @now + cycles > Int.max_value())
+  claim (fails ClockOverflow(_)) == (old @now + cycles > Int.max_value())
+  claim if old @periods is none { fails == (old @now + cycles > Int.max_value()) }
   claim if fails { identical(self, old self) }
   claim if succeeds { @now == old @now + cycles and @idle == old @idle }
   claim @containers == old @containers and @tag == old @tag and @process == old @process
@@ -188,6 +228,17 @@ pub fn Ledger.spend(edit self, cycles: Cycles) {
     @accounts == old @accounts
       and @holds.at(hold).cycles == (old @holds).at(hold).cycles + cycles
       and keeps_other_holds(old @holds, @holds, hold)
+  }
+
+  // Each cycle is in the period in which it's spent.
+  claim if succeeds and old @periods is some(was) and old @tag is some(:charge(id, activity)) {
+    Container { account, has_exited } = (old self).containers[id]
+    debit = debit_to(old @accounts, Int(account), activity)
+    @periods is some(now) and charges_as_spent(was, now, old @now, @now, debit, has_exited)
+  }
+
+  claim if succeeds and old @periods is some(was) and old @tag is some(:hold(_)) {
+    @periods is some(now) and charges_as_spent(was, now, old @now, @now, none, false)
   }
 
   tag = @tag else panic("a tag is set before any work")
@@ -311,6 +362,9 @@ pub fn Ledger.settle(edit self, hold: HoldId, activity: Activity, contributions:
     )
   }
 
+  // None of it goes in a period that closed before now.
+  claim keeps_closed_periods(old @periods, @periods, @now)
+
   cycles = @holds.at(hold).cycles
   @batches = proof_only(@batches + [Batch { activity, contributions }])
 
@@ -346,6 +400,14 @@ pub fn Ledger.settle(edit self, hold: HoldId, activity: Activity, contributions:
   _ = @holds.remove(hold)
   for done, stake in stakes {
     invariant @accounts.size == old @accounts.size
+    invariant keeps_closed_periods(old @periods, @periods, @now)
+    invariant if @periods is some(periods) {
+      has_same_charges(periods, @accounts)
+        and old @periods is some(was)
+        and periods.held() == was.held() - shares[..done].sum()
+        and periods.is_open_at(@now) == was.is_open_at(@now)
+    }
+
     invariant every i, was in old @accounts { is_charged_for(activity, was, @accounts[i]) }
     invariant every at in 0..stakes.size {
       if 0 <= stakes[at].key < @accounts.size {
@@ -360,6 +422,16 @@ pub fn Ledger.settle(edit self, hold: HoldId, activity: Activity, contributions:
 
     after_exit = Int(i128(shares[done]) * stake.value.exited / stake.value.weight)
     release(stake.key, activity, shares[done], after_exit, edit @accounts, edit @periods)
+  }
+}
+
+spec fn keeps_closed_periods(before: Periods?, after: Periods?, time: Int) -> Bool {
+  was = before else return after is none
+  now = after else return false
+  now.length == was.length and every last: Int, tenant: Int, column: Column {
+    if last * was.length < time {
+      now.charged_through(last, tenant, column) == was.charged_through(last, tenant, column)
+    }
   }
 }
 

@@ -36,6 +36,64 @@ pub type Periods {
   pub readonly rows: Size = 0,           // What those come to in the invoices.
   pub readonly max_rows: Size,
 }
+  // What a period charges and leaves held is what it spent and what was held before it.
+  claim every at, period in @list {
+    period.tenant_total() + period.overhead + period.held
+      == period.busy + if at == 0 { 0 } else { @list[at - 1].held }
+  }
+
+  claim @rows == @list.sum(period => closing_rows + period.tenants.size)
+
+// A column of a tenant's row, or of its line in the statement.
+pub type Column = activity(Activity) | total | after_exit
+
+pub spec fn Charges.cycles_in(self, column: Column) -> Int {
+  match column {
+    :activity(:own) => @own
+    :activity(:served) => @served
+    :activity(:switch) => @switches
+    :activity(:interrupt) => @interrupts
+    :activity(:flush) => @flushes
+    :total => @total
+    :after_exit => @after_exit
+  }
+}
+
+pub spec fn Period.tenant_total(self) -> Int { @tenants.entry_list().sum(each => each.value.total) }
+
+pub spec fn Period.charged(self, tenant: Int, column: Column) -> Int {
+  @tenants.entry_list()
+    .sum(each => if each.key == tenant { each.value.cycles_in(column) } else { 0 })
+}
+
+// A column of a tenant's rows, added up as far as the period whose number is `last`.
+pub spec fn Periods.charged_through(self, last: Int, tenant: Int, column: Column) -> Int {
+  @list.sum(period => if period.number <= last { period.charged(tenant, column) } else { 0 })
+}
+
+pub spec fn Periods.charged(self, tenant: Int, column: Column) -> Int {
+  @charged_through(Int.max_value(), tenant, column)
+}
+
+// Whether the latest period's close is at `time` or later.
+pub spec fn Periods.is_open_at(self, time: Int) -> Bool {
+  @list.last() is some(latest) and time <= latest.number * @length
+}
+
+// How many of the cycles from `start` to `end` have been spent when period `last` closes.
+pub spec fn Periods.spent_through(self, last: Int, start: Int, end: Int) -> Int {
+  max(min(end, last * @length) - start, 0)
+}
+
+// What a charge adds to a tenant's column.
+pub spec fn Debit.adds(self, tenant: Int, column: Column, cycles: Int, after_exit: Int) -> Int {
+  if @payer is :overhead or @account != tenant { return 0 }
+  match column {
+    :activity(activity) => if activity == @activity { cycles } else { 0 }
+    :total => cycles
+    :after_exit => after_exit
+  }
+}
 
 pub fn Periods.new(length: Count, max_rows: Size) -> Periods { Periods { length, max_rows } }
 
@@ -45,7 +103,7 @@ fn Periods.number_at(self, time: Cycles) -> Count { time / @length + 1 }
 // How many cycles are left in that period.
 pub fn Periods.time_to_close(self, time: Cycles) -> Count { @length - time % @length }
 
-fn Periods.held(self) -> Cycles { @list.last()?.held else 0 }
+pub fn Periods.held(self) -> Cycles { @list.last()?.held else 0 }
 
 // Fails if there are too many rows, or will be once the machine has been busy from `start` to
 // `end`. A tenant's row only counts once it has been charged.
@@ -61,9 +119,31 @@ pub fn Periods.check_rows(self, start: Cycles, end: Cycles) {
 
 // Enters a busy stretch, divided at each close. Its cycles stay held if there's no debit.
 pub fn Periods.spend(edit self, start: Cycles, end: Cycles, debit: Debit?, has_exited: Bool) {
+  proved require start <= end
+
+  claim @length == old @length and @max_rows == old @max_rows
+  claim if fails { identical(self, old self) }
+  claim if succeeds {
+    @held() == (old self).held() + if debit is none { end - start } else { 0 }
+  }
+
+  claim if succeeds {
+    if start < end { @is_open_at(end) } else { identical(self, old self) }
+  }
+
+  // By each close, a tenant has been charged for just the cycles that were spent before it.
+  claim if succeeds {
+    charges_as_spent(old self, self, start, end, debit, has_exited)
+  }
+
   @check_rows(start, end)
   var time = start
   while time < end {
+    invariant start <= time <= end and @length == old @length and @max_rows == old @max_rows
+    invariant @held() == (old self).held() + if debit is none { time - start } else { 0 }
+    invariant if start < time { @is_open_at(time) } else { identical(self, old self) }
+    invariant charges_as_spent(old self, self, start, time, debit, has_exited)
+
     cycles = min(end - time, @time_to_close(time))
     @hold(@number_at(time), cycles)
     if debit is some(known) {
@@ -74,7 +154,31 @@ pub fn Periods.spend(edit self, start: Cycles, end: Cycles, debit: Debit?, has_e
   }
 }
 
+pub spec fn charges_as_spent(
+  was: Periods,
+  now: Periods,
+  start: Int,
+  end: Int,
+  debit: Debit?,
+  has_exited: Bool,
+) -> Bool {
+  every last: Int, tenant: Int, column: Column {
+    cycles = was.spent_through(last, start, end)
+    now.charged_through(last, tenant, column) - was.charged_through(last, tenant, column)
+      == if debit is some(known) {
+        known.adds(tenant, column, cycles, if has_exited { cycles } else { 0 })
+      } else {
+        0
+      }
+  }
+}
+
 fn Periods.hold(edit self, number: Count, cycles: Cycles) {
+  claim @list.last()?.number == number and @held() == (old self).held() + cycles
+  claim every last: Int, tenant: Int, column: Column {
+    @charged_through(last, tenant, column) == (old self).charged_through(last, tenant, column)
+  }
+
   if @list.last()?.number != number {
     @list.push(Period { number, held: @held() })
     @rows += closing_rows
@@ -87,6 +191,18 @@ fn Periods.hold(edit self, number: Count, cycles: Cycles) {
 
 // Charges held cycles, in the latest period.
 pub fn Periods.charge(edit self, debit: Debit, cycles: Cycles, after_exit: Cycles) {
+  proved require after_exit <= cycles
+
+  claim @list.last()?.number == old @list.last()?.number and @held() == (old self).held() - cycles
+  claim every last: Int, tenant: Int, column: Column {
+    @charged_through(last, tenant, column) - (old self).charged_through(last, tenant, column)
+      == if @list.last() is some(latest) and latest.number <= last {
+        debit.adds(tenant, column, cycles, after_exit)
+      } else {
+        0
+      }
+  }
+
   if cycles == 0 { return }
   edit period = @list[@list.size - 1]
   period.held -= cycles
