@@ -1,6 +1,6 @@
 // Prices each period's charges, and prints them as rows for a spreadsheet.
-import ./ledger { Ledger }
-import ./periods { Charges, Period }
+import ./ledger { Account, Ledger }
+import ./periods { Charges, Column, Period, closing_rows }
 import ./split { Cycles }
 import ./workload { Cents, Count, Price, TenantId, Workload }
 
@@ -13,9 +13,53 @@ pub data Line { tenant: Size, charges: Charges, amount: Cents }
 pub data Invoice { period: Count, lines: List<Line>, overhead: Cycles, held: Cycles, busy: Cycles }
 
 pub type Invoices {
-  pub readonly names: List<Text>,  // By account.
+  pub readonly accounts: List<Account>,  // As they are in the statement.
   pub readonly list: List<Invoice>,
 }
+  // A tenant's rows add up to its line of the statement, in every column.
+  claim every tenant, account in @accounts {
+    every column: Column {
+      cycles_in(@list, tenant, column)
+        == if account.payer is :tenant { account.cycles_in(column) } else { 0 }
+    }
+  }
+
+  // What a period charges and leaves held is what it spent and what was held before it.
+  claim every at, invoice in @list {
+    invoice.lines.sum(line => line.charges.total) + invoice.overhead + invoice.held
+      == invoice.busy + if at == 0 { 0 } else { @list[at - 1].held }
+  }
+
+  claim if @list.last() is some(last) { last.held == 0 }
+
+spec fn cycles_in_lines(lines: [Line], tenant: Int, column: Column) -> Int {
+  lines.sum(line => if line.tenant == tenant { line.charges.cycles_in(column) } else { 0 })
+}
+
+spec fn cents_in_lines(lines: [Line], tenant: Int) -> Int {
+  lines.sum(line => if line.tenant == tenant { line.amount } else { 0 })
+}
+
+spec fn cycles_in(list: [Invoice], tenant: Int, column: Column) -> Int {
+  list.sum(invoice => cycles_in_lines(invoice.lines, tenant, column))
+}
+
+spec fn cents_in(list: [Invoice], tenant: Int) -> Int {
+  list.sum(invoice => cents_in_lines(invoice.lines, tenant))
+}
+
+pub spec fn Invoices.rows(self) -> Int { @list.sum(invoice => invoice.lines.size + 3) }
+
+// By every close, a tenant's amounts add up to the price of its cycles so far, rounded down once.
+pub spec fn is_priced_by(list: [Invoice], prices: [Price]) -> Bool {
+  every count in 0..=list.size {
+    every tenant, price in prices {
+      cents_in(list[..count], tenant) == cost_of(cycles_in(list[..count], tenant, :total), price)
+    }
+  }
+}
+
+spec fn cost_of(cycles: Int, price: Price) -> Int { cycles * price.cents / price.per }
 
 // Returns each tenant's price, in the order that they were declared.
 pub fn prices_in(workload: Workload) -> List<Price> {
@@ -32,23 +76,97 @@ pub fn prices_in(workload: Workload) -> List<Price> {
 data Tab { cycles: Cycles = 0, cents: Cents = 0 }
 
 pub fn Invoices.of(ledger: Ledger, prices: [Price]) -> Invoices {
+  proved require ledger.holds.size() == 0
+
+  claim if succeeds {
+    result.accounts == ledger.accounts and is_priced_by(result.list, prices)
+  }
+
+  claim if succeeds {
+    ledger.periods is some(kept)
+      and result.rows() == kept.rows <= kept.max_rows
+      and result.list.size == kept.list.size
+      and every at, invoice in result.list { is_invoice_for(invoice, kept.list[at]) }
+  }
+
   periods = ledger.periods else panic("a ledger that's invoiced keeps its periods")
   periods.check_rows(ledger.now, ledger.now)
-  names = ledger.accounts.map(account => account.name)
+  accounts = ledger.accounts
   var tabs = List.filled(prices.size, Tab {}), list = List<Invoice>()
-  for period in periods.list { list.push(invoice_for(period, names, prices, edit tabs)) }
+  for done, period in periods.list {
+    invariant list.size == done and is_priced_by(list, prices) and are_priced(tabs, prices)
+    invariant every at, invoice in list { is_invoice_for(invoice, periods.list[at]) }
+    invariant list.sum(invoice => invoice.lines.size + 3)
+      == periods.list[..done].sum(each => closing_rows + each.tenants.size)
+    invariant every tenant: Int, column: Column {
+      cycles_in(list, tenant, column)
+        == periods.list[..done].sum(each => each.charged(tenant, column))
+    }
 
-  Invoices { names, list }
+    invariant every tenant, tab in tabs {
+      tab.cycles == cycles_in(list, tenant, :total) and tab.cents == cents_in(list, tenant)
+    }
+
+    list.push(invoice_for(period, accounts, prices, edit tabs))
+  }
+
+  Invoices { accounts, list }
+}
+
+spec fn are_priced(tabs: [Tab], prices: [Price]) -> Bool {
+  tabs.size == prices.size
+    and every at, tab in tabs { tab.cents == cost_of(tab.cycles, prices[at]) }
+}
+
+spec fn is_invoice_for(invoice: Invoice, period: Period) -> Bool {
+  (invoice.period, invoice.overhead, invoice.held, invoice.busy)
+      == (period.number, period.overhead, period.held, period.busy)
+    and invoice.lines.size == period.tenants.size
+    and invoice.lines.sum(line => line.charges.total) == period.tenant_total()
+    and every tenant: Int, column: Column {
+      cycles_in_lines(invoice.lines, tenant, column) == period.charged(tenant, column)
+    }
 }
 
 // All of a tenant's cycles so far are priced afresh, so that fractions of a cent carry forward.
-fn invoice_for(period: Period, names: [Text], prices: [Price], edit tabs: List<Tab>) -> Invoice {
+fn invoice_for(
+  period: Period,
+  accounts: [Account],
+  prices: [Price],
+  edit tabs: List<Tab>,
+) -> Invoice {
+  proved require are_priced(tabs, prices)
+
+  claim if succeeds { is_invoice_for(result, period) and are_priced(tabs, prices) }
+  claim if succeeds {
+    every tenant, was in old tabs {
+      tabs[tenant].cycles == was.cycles + cycles_in_lines(result.lines, tenant, :total)
+        and tabs[tenant].cents == was.cents + cents_in_lines(result.lines, tenant)
+    }
+  }
+
+  entries = period.tenants.entry_list().sorted_by(each => each.key)
   var lines = List<Line>()
-  for entry in period.tenants.entry_list().sorted_by(each => each.key) {
+  for done, entry in entries {
+    invariant lines.size == done and are_priced(tabs, prices)
+    invariant lines.sum(line => line.charges.total) == entries[..done].sum(each => each.value.total)
+    invariant every who: Int, column: Column {
+      cycles_in_lines(lines, who, column) == entries[..done].sum(each => if each.key == who {
+        each.value.cycles_in(column)
+      } else {
+        0
+      })
+    }
+
+    invariant every who, was in old tabs {
+      tabs[who].cycles == was.cycles + cycles_in_lines(lines, who, :total)
+        and tabs[who].cents == was.cents + cents_in_lines(lines, who)
+    }
+
     (tenant, charges) = (entry.key, entry.value)
     cycles = tabs[tenant].cycles + charges.total
     cents = cycles.mul_div(prices[tenant].cents, prices[tenant].per, :floor)
-      else fail AmountTooLarge { tenant: names[tenant] }
+      else fail AmountTooLarge { tenant: accounts[tenant].name }
     lines.push(Line { tenant, charges, amount: cents - tabs[tenant].cents })
     tabs[tenant] = Tab { cycles, cents }
   }
@@ -65,7 +183,7 @@ pub fn Invoices.write<E>(self, add: fn([u8]) fails E) {
   add("{heading}\n")
   for invoice in @list {
     for line in invoice.lines {
-      add("{invoice.period},{@names[line.tenant]},{line.cells()}\n")
+      add("{invoice.period},{@accounts[line.tenant].name},{line.cells()}\n")
     }
 
     add("{invoice.period},declared overhead,,,,,,{invoice.overhead},,\n")

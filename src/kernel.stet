@@ -6,7 +6,7 @@ import ./demand {
   Meter, charges_what_is_caused, cycles_of, demand, divides_by_what_is_caused, packet_demand,
   process_demand, script_demand, steps_demand, steps_of, traffic_demand,
 }
-import ./invoices { Invoices, prices_in }
+import ./invoices { Invoices, is_priced_by, prices_in }
 import ./ledger {
   Account, AccountId, Batch, ClockOverflow, Container, ContainerId, Contribution, HoldId, Ledger,
   ProcessId, Tag, is_charged_for, weight_of,
@@ -97,6 +97,9 @@ pub fn run(workload: Workload) -> Statement {
 pub fn invoice(workload: Workload) -> Invoices {
   proved require has_no_circle(workload.scripts)
   proved require not workload.tenants.is_empty()
+
+  claim if succeeds { charges_what_is_caused(workload, result.accounts) }
+  claim if succeeds { is_priced_by(result.list, prices_in(workload)) }
 
   prices = prices_in(workload)
 

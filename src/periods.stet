@@ -28,7 +28,7 @@ pub data Debit { account: Size, payer: Payer, activity: Activity }
 
 pub data TooManyRows { limit: Size }
 
-const closing_rows = 3  // A period's overhead, held cycles and busy cycles.
+pub const closing_rows = 3  // A period's overhead, held cycles and busy cycles.
 
 pub type Periods {
   pub readonly length: Count,
