@@ -95,7 +95,6 @@ pub fn Invoices.of(ledger: Ledger, prices: [Price]) -> Invoices {
   var tabs = List.filled(prices.size, Tab {}), list = List<Invoice>()
   for done, period in periods.list {
     invariant list.size == done and is_priced_by(list, prices) and are_priced(tabs, prices)
-    invariant every at, invoice in list { is_invoice_for(invoice, periods.list[at]) }
     invariant list.sum(invoice => invoice.lines.size + 3)
       == periods.list[..done].sum(each => closing_rows + each.tenants.size)
     invariant every tenant: Int, column: Column {

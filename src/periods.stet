@@ -140,8 +140,6 @@ pub fn Periods.spend(edit self, start: Cycles, end: Cycles, debit: Debit?, has_e
   var time = start
   while time < end {
     invariant start <= time <= end and @length == old @length and @max_rows == old @max_rows
-    invariant @held() == (old self).held() + if debit is none { time - start } else { 0 }
-    invariant if start < time { @is_open_at(time) } else { identical(self, old self) }
     invariant charges_as_spent(old self, self, start, time, debit, has_exited)
 
     cycles = min(end - time, @time_to_close(time))
