@@ -1,0 +1,59 @@
+#!/bin/sh
+# Tries the real limit on rows, and adds up the invoices of 100,000 tenants over many periods.
+set -eu
+
+# Tenant a works through 250,000 periods of four rows, and leaves the last one's last cycle idle.
+printf 'period 2\nprice 1 per 3\nset switch 0\ntenant a\nprocess p of a\nwork 499_999\n' > full
+"$PROGRAM" --invoices full > out
+[ "$(wc -l < out)" -eq 1000001 ]
+[ "$(tail -n 1 out)" = '250000,busy cycles,,,,,,1,,' ]
+
+# If another tenant uses that cycle, there's one row too many.
+printf 'tenant b\nprocess q of b at 499_999\nwork 1\n' >> full
+code=0
+"$PROGRAM" --invoices full > out 2> err || code=$?
+if [ "$code" != 1 ] || [ -s out ] || ! grep -q '1,000,000 rows' err; then
+  echo "expected a refusal, but got exit code $code: $(cat err)"
+  exit 1
+fi
+
+# A close that looked at every tenant would take minutes here.
+awk 'BEGIN {
+  print "period 20_000\nprice 7 per 1_000"
+  print "server db\non insert\nwork 7_000\nwrite 2"
+  for (t = 0; t < 100000; t++) {
+    print "tenant t" t "\nprocess p" t " of t" t " at " t * 20000
+    print "work 50\nsend db.insert\nread"
+  }
+  print "packets 1_000 to 23 every 700_001"
+}' > in
+
+"$PROGRAM" in | tr -d , > statement
+"$PROGRAM" --invoices in > invoices
+awk '
+  function check(holds, what) { if (!holds) { print "wrong " what ": " $0; failed = 1 } }
+  FILENAME == "invoices" {
+    if (FNR == 1) next
+    split($0, cell, ",")
+    if (cell[2] == "busy cycles") {
+      check(used == cell[8] + held_before, "balance")
+      held_before = held
+      used = 0
+      next
+    }
+    used += cell[8]
+    if (cell[2] == "held at close") held = cell[8]
+    sub(/\./, "", cell[10])
+    for (at = 3; at <= 10; at++) sum[cell[2], at] += cell[at]
+    next
+  }
+  NF == 0 { exit }
+  FNR > 2 {
+    tenants++
+    for (at = 3; at <= 9; at++) check(sum[$1, at] == $(at - 1), "column")
+    check(sum[$1, 10] == int($7 * 7 / 1000), "amount")
+  }
+  END {
+    check(tenants == 100000 && held == 0, "ending")
+    exit failed
+  }' invoices statement
