@@ -3,7 +3,7 @@
 `whocaused` runs tenants' workloads on a simulated kernel with shared servers. A billing tag goes
 along with each request, so the time spent in servers, context switches, interrupts and background
 flushes is charged to the tenant that caused it. The statement compares those charges with a simple
-bill by process.
+bill by process. It can also [invoice each billing period](#invoices), in money.
 
     stet build -o tmp/whocaused
     tmp/whocaused examples/shared_host.txt
@@ -56,6 +56,8 @@ Declare each name before you use it. A server can only ask servers above it. Tim
 | `port PORT of TENANT to SERVER.REQUEST` | Each packet for this port becomes the tenant's request |
 | `packets COUNT to PORT [at TIME] [every CYCLES]` | Packets from outside. Without `every`, they come at once |
 | `set SETTING CYCLES` | Changes a setting for the whole run |
+| `period CYCLES` | The length of a billing period, at least 1. Without it, the whole run is period 1 |
+| `price CENTS per CYCLES [for TENANT]` | The general price, or a tenant's own, which overrides it. Each is given once at most |
 
 | Step | Meaning |
 |-|-|
@@ -83,10 +85,61 @@ The bill by process gives each cycle to whichever process was on the processor, 
 being interrupted. Servers and the kernel's threads belong to no tenant, so their time is billed to
 nobody. [NOTES.md](NOTES.md) has the finer rules.
 
+## Invoices
+
+`--invoices` prints comma-separated rows for a spreadsheet, in place of the statement. Here two
+tenants share a flush, which is still under way when the second period closes:
+
+    period 505_000
+    price 1 per 100
+
+    tenant ann
+    tenant bob
+    price 3 per 200 for bob
+
+    process import of ann
+      write 3
+
+    process report of bob
+      work 10_000
+      write 4
+      sleep 1_300_000
+
+`tmp/whocaused --invoices examples/shared_flush.txt` prints:
+
+    period,payer,own work,in servers,switches,interrupts,flushes,total,after exit,amount
+    1,ann,0,0,1500,0,0,1500,0,0.15
+    1,bob,10000,0,1500,0,0,11500,0,1.72
+    1,declared overhead,,,,,,0,,
+    1,held at close,,,,,,0,,
+    1,busy cycles,,,,,,13000,,
+    2,declared overhead,,,,,,0,,
+    2,held at close,,,,,,8500,,
+    2,busy cycles,,,,,,8500,,
+    3,ann,0,0,0,1843,10414,12257,12257,1.22
+    3,bob,0,0,1500,2457,13886,17843,0,2.68
+    3,declared overhead,,,,,,0,,
+    3,held at close,,,,,,0,,
+    3,busy cycles,,,,,,21600,,
+
+Period 1 is the clock's first 505,000 cycles, busy or idle. A period with no busy cycle is left out.
+Each has a row for every tenant that was charged in it, in the order declared, and then the overhead,
+the cycles that are spent but not yet charged, and the cycles spent in the period.
+
+Cycles belong to the period in which they're spent, but a flush's or an interrupt's all belong to the
+one in which it's settled. An amount is the price of all the tenant's cycles so far, rounded down to
+a cent, less its earlier amounts. So Bob's half cent from period 1 is paid in period 3.
+
+With `--invoices`, a workload is also refused, and gets no rows, if:
+
+- A tenant has no price, even one with no work.
+- There would be more than 1,000,000 rows under the heading.
+- A tenant's amounts would add up to more than 2^63 - 1 cents.
+
 ## What's proved
 
-These hold of every run that gets as far as a statement. They begin with the workload as it was
-parsed, and end before the numbers become text.
+These hold of every run that gets as far as a statement or invoices. They begin with the workload as
+it was parsed, and end before the numbers become text.
 
 The kernel, against what [src/demand.stet](src/demand.stet) works out from the workload alone:
 
@@ -129,17 +182,31 @@ The statement:
 - There's none for a workload that declares no tenant.
 - A tenant's five columns add up to its total, and "after exit" is at most that.
 
+The invoices, for periods of any length:
+
+- A tenant's rows add up, in every column, to its account at the end of that run, which is what a
+  statement prints.
+- By every close, its amounts add up to the price of its cycles so far, rounded down once. Finding
+  which price is its own is only tested.
+- A period's tenant totals, overhead and held at close add up to its busy cycles plus what was held
+  at the close before. Nothing is held at the last close.
+- A cycle that the ledger spends for a tenant is in that tenant's row for the period that the clock
+  is in. A held cycle is in no tenant's row until it's settled, and then never in a period that
+  closed before that.
+
 ## What's checked on every run
 
 That no process, request, packet or dirty page is still waiting when the run ends. If one were, the
-command would panic and print no statement. The kernel's first two rules rely on this check.
+command would panic and print no statement. The kernel's first two rules rely on this check, with or
+without `--invoices`.
 
 ## What's only tested
 
-On random workloads, every name and number in the printed statement is compared with that of a plain
-kernel, which shares no code with the real one or with the parser. That and the examples test:
+On random workloads, every name and number in the printed statement and invoices is compared with
+that of a plain kernel, which shares no code with the real one or with the parser. That and the
+examples test:
 
-- Reading a workload, including who owns each process, port and request, and printing the statement.
+- Reading a workload, including who owns each process, port and request, and printing the results.
 - Which batch each page, read or packet is in, and what each flush and interrupt costs.
 - That all of that cost is held for its owners, and none of it is booked as overhead.
 - The order of turns, and the amount of overhead.
@@ -149,7 +216,13 @@ kernel, which shares no code with the real one or with the parser. That and the 
 - Who gets the cycles left over from rounding, and the amount of "after exit".
 - That the limit on floods is 10,000,000, that a run within it isn't refused, and when each packet,
   request and flush begins and ends.
-- That a valid workload runs to its end, without a panic, unless it overflows or floods.
+- That periods, prices and `--invoices` don't change the run, and that periods are as long as declared.
+- That identical turns, which are charged together and out of order, never cross a close.
+- Each period's overhead and busy cycles, which rows are printed and in what order, and that a batch
+  isn't invoiced in a later period than its own.
+- That invoices are refused just for a missing price, too many rows or too large an amount, and that
+  the run stops early for its rows.
+- That a valid workload runs to its end, without a panic, unless it passes one of the limits.
 
 That changing tags takes constant time is tested with 200,000 tags in the ledger, and by counting the
 built program's instructions: a call and a read may take at most a tenth more with 5,000 tenants
@@ -162,3 +235,8 @@ steps and packets, counting each repeat, but a step can be as long as you like. 
 number of processes and with the packets, requests and flushes that are waiting. At the limit, they
 take from 150 MB, for one burst of stray packets, to about 1.3 GB. A flush also takes about 16
 bytes for each process or port that wrote to it.
+
+A million rows of invoices take about 90 MB and a fifth of a second for one tenant, and 800 MB and
+two seconds for a million tenants. Idle periods cost nothing. Each close takes about a tenth of a
+microsecond for each thread that's taking turns then. So 1,000 processes that all compute through a
+year of hourly periods take a second, and through 250,000 periods, half a minute.
