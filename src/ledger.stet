@@ -1,6 +1,5 @@
 // The machine's clock, and the books in which each of its busy cycles is entered twice: once by
 // the billing tag that's current, and once by the process that's on the processor.
-import hint
 import idmap { IdMap }
 import ./periods { Column, Debit, Periods, charges_as_spent }
 import ./split { Cycles, Weight, is_proportional, split }
@@ -189,7 +188,7 @@ pub fn Ledger.idle_until(edit self, time: Cycles) {
 }
 
 // Keeps the processor busy for a number of cycles, under the current tag and process.
-pub fn Ledger.spend(edit self, cycles: Cycles) {
+pub inline fn Ledger.spend(edit self, cycles: Cycles) {
   claim (fails ClockOverflow(_)) == (old @now + cycles > Int.max_value())
   claim if old @periods is none { fails == (old @now + cycles > Int.max_value()) }
   claim if fails { identical(self, old self) }
@@ -251,7 +250,6 @@ pub fn Ledger.spend(edit self, cycles: Cycles) {
 
 // This is kept apart so that it doesn't slow down a run that has no periods.
 fn Ledger.spend_by_period(edit self, tag: Tag, process: ProcessId, cycles: Cycles) {
-  hint.no_inline()
   end = @after(cycles)
   edit periods = @periods else panic("the caller has seen them")
   match tag {
