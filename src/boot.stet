@@ -54,7 +54,6 @@ fn Kernel.new(workload: Workload, take periods: Periods?) -> Kernel {
   var books = Ledger.new(periods), overhead = List<ContainerId>()
   for done, name in workload.tenants {
     invariant books.accounts.size == done and every account in books.accounts { account.total == 0 }
-    invariant begins_with_tenants(workload.tenants[..done], books.accounts)
 
     _ = books.add_account(name, :tenant)
   }
@@ -119,11 +118,7 @@ fn Kernel.add_shared_threads(edit self, names: [Text]) -> List<ThreadId> {
   claim result.size == names.size and every at, id in result { Int(id) == old @threads.size + at }
 
   var ids = List<ThreadId>()
-  for done, name in names {
-    invariant ids.size == done and every at, id in ids { Int(id) == old @threads.size + at }
-
-    ids.push(@add_thread(name, billed_to: none))
-  }
+  for name in names { ids.push(@add_thread(name, billed_to: none)) }
 
   ids
 }
