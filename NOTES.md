@@ -1,7 +1,7 @@
 # Notes
 
 ## Open questions
-- **Should a tenant's name be kept from looking like a number or a formula in the invoices?** A name such as `-A1` or `007` is printed as it is, and a spreadsheet may change it on import.
+- **Should a tenant's last row be invoiced, even if it owes less than its minimum?** Today it is. The ticket for minimums puts a small amount off to the next row, but there's none, and dropping the amount would break rule 10. So a tenant can get one invoice under its minimum in each run. To write that amount off, or carry it to another run, rule 10 has to change.
 
 ## Rules that must always hold
 1. Tenant charges plus declared overhead equal the machine's busy cycles exactly.
@@ -16,6 +16,9 @@
 10. However long the periods are, my rows add up to my line of the statement in every column, and my amounts add up to the price of my total, rounded down once.
 11. A period's tenant totals, overhead and held at close add up to its busy cycles plus what was held at the close before. Nothing is held at the last close.
 12. I'm never invoiced for a cycle before it has been spent and identified as mine.
+13. A minimum changes only amounts. The rows, and the cycles in them, are the same without it.
+14. By any close, I've been invoiced no more than I would have been with no minimum.
+15. Another tenant's minimum never changes my amounts.
 
 ## Other rules
 - The machine has one processor.
@@ -41,11 +44,13 @@
 - A packet counts from its arrival until the driver has identified it, and then its request takes its place. The driver identifies an interrupt's packets together, once it has spent the time for all of them.
 - A request counts until its server has finished it. A flush counts from its batch's closing until the driver has identified the interrupt that ends it. It counts once, however many writers it has.
 - A workload that declares no tenant is refused before it's run, so that's the message even if it would also flood or overflow. A mistake in a line is reported first. A tenant with no work gets its zeros.
-- Periods and prices change neither the run nor the statement. A close forces no flush, ends no turn and splits no batch.
+- Periods, prices and minimums change neither the run nor the statement. A close forces no flush, ends no turn and splits no batch.
 - Cycles that aren't held belong to the period in which they're spent. A step, switch or timer interrupt that crosses a close is divided there.
 - All of a batch's held cycles, including stray packets' shares, belong to the period in which it's settled. That's when the flusher finishes it, or the driver has identified it. One that's settled exactly at a close belongs to the period that's closing.
 - In the invoices, "after exit" goes with the cycles that it describes.
 - A tenant whose share of a batch is 0 cycles gets no row for that. A run with no busy cycle prints only the heading.
-- The general price covers tenants declared above and below it. A tenant's own price comes after that tenant's declaration. Like any declaration, `period` and `price` end the process or server above them.
+- The general price covers tenants declared above and below it. A tenant's own price comes after that tenant's declaration. The same goes for minimums. Like any declaration, `period`, `price` and `minimum` end the process or server above them.
+- A row at which a tenant owes less than its minimum has the amount 0.00, and any other has all that it owes. Its last row always has all that it owes, even if other tenants' rows go on.
+- A tenant's name is printed exactly as it was declared, even `007` or `-A1`.
 - With `--invoices`, mistakes in lines are reported first, then "no tenant", and then the first tenant with no price, all before the run. A run that passes several limits may get any of their messages.
 - A run is refused for its rows as soon as it's known to need too many, and for an amount once it has ended.
