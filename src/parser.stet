@@ -1,6 +1,6 @@
 // Reads a workload file, whose format is in README.md. Every name is declared before it's used.
 import ./workload {
-  Listener, PortNumber, Price, Process, Request, ScriptId, ServerId, Setting, Step, TenantId,
+  Cents, Listener, PortNumber, Price, Process, Request, ScriptId, ServerId, Setting, Step, TenantId,
   Traffic, Workload, asks_below, has_no_circle,
 }
 
@@ -21,6 +21,7 @@ table Keyword | usage: Str {
   packets     | "packets COUNT to PORT [at TIME] [every CYCLES]"
   period      | "period CYCLES"
   price       | "price CENTS per CYCLES [for TENANT]"
+  minimum     | "minimum CENTS [for TENANT]"
   work        | "work CYCLES"
   sleep       | "sleep CYCLES"
   call        | "call SERVER.REQUEST"
@@ -63,7 +64,8 @@ fn Parser.add_line(edit self, line: [u8]) {
   words = text.words().list()
   first = words.first() else return
   keyword = Keyword.from_name(first) else fail mistake("unknown keyword '{first}'")
-  if keyword is :set | :tenant | :process | :server | :port | :packets | :period | :price {
+  if keyword is :set | :tenant | :process | :server | :port | :packets | :period | :price
+      | :minimum {
     @end_declaration()
   }
 
@@ -78,6 +80,8 @@ fn Parser.add_line(edit self, line: [u8]) {
     (:period, [cycles]) => @set_period(cycles)
     (:price, [cents, "per", cycles]) => @set_general_price(price_from(cents, cycles))
     (:price, [cents, "per", cycles, "for", name]) => @set_own_price(name, price_from(cents, cycles))
+    (:minimum, [cents]) => @set_general_minimum(number(cents, least: 0))
+    (:minimum, [cents, "for", name]) => @set_own_minimum(name, number(cents, least: 0))
     (:work, [cycles]) => @add_step(:work(number(cycles, least: 0)))
     (:sleep, [cycles]) => @add_step(:sleep(number(cycles, least: 0)))
     (:call, [name]) => @add_step(:call(@request_named(name)))
@@ -169,6 +173,17 @@ fn Parser.set_own_price(edit self, name: Str, price: Price) {
   tenant = @tenant_named(name)
   if @workload.own_prices.has(tenant) { fail mistake("the price for '{name}' is already set") }
   @workload.own_prices[tenant] = price
+}
+
+fn Parser.set_general_minimum(edit self, minimum: Cents) {
+  if @workload.general_minimum is not none { fail mistake("the general minimum is already set") }
+  @workload.general_minimum = minimum
+}
+
+fn Parser.set_own_minimum(edit self, name: Str, minimum: Cents) {
+  tenant = @tenant_named(name)
+  if @workload.own_minimums.has(tenant) { fail mistake("the minimum for '{name}' is already set") }
+  @workload.own_minimums[tenant] = minimum
 }
 
 fn Parser.begin_script(edit self) -> ScriptId {

@@ -130,3 +130,30 @@ test "a period or a price ends the declaration above it" {
   expect refusal("tenant a\nprocess p of a\n{line}\nwork 1").starts_with("4: a step has to follow")
   expect refusal("tenant a\nserver s\n{line}\non x") == "4: 'on' has to follow a server"
 }
+
+test "reads the minimums" {
+  workload = parse("tenant a\ntenant for\nminimum 0 for for\nminimum 9_223_372_036_854_775_807")
+  expect workload.general_minimum == Int.max_value()
+  expect workload.own_minimums.map((tenant, cents) => (Int(tenant), Int(cents))) == [(1, 0)]
+}
+
+test "each minimum is given once at most, even if it's 0" {
+  expect refusal("minimum 0\nminimum 0") == "2: the general minimum is already set"
+  expect refusal("tenant a\nminimum 0 for a\nminimum 5\nminimum 7 for a")
+    == "4: the minimum for 'a' is already set"
+}
+
+test "a mistake in a minimum is reported" {
+  word = each("-1", "0.50", "9223372036854775808")
+  expect refusal("tenant a\nminimum {word}{each("", " for a")}")
+    == "2: expected a whole number from 0 to 9223372036854775807, not '{word}'"
+  expect refusal(each("minimum", "minimum 5 for", "minimum 5 of a"))
+    == "1: expected 'minimum CENTS [for TENANT]'"
+  expect refusal("minimum 5 for a\ntenant a") == "1: no tenant 'a' is declared above"
+}
+
+test "a minimum ends the declaration above it" {
+  line = each("minimum 5", "minimum 5 for a")
+  expect refusal("tenant a\nprocess p of a\n{line}\nwork 1").starts_with("4: a step has to follow")
+  expect refusal("tenant a\nserver s\n{line}\non x") == "4: 'on' has to follow a server"
+}

@@ -57,6 +57,8 @@ pub data Workload {
   period: Count? = none,
   general_price: Price? = none,
   own_prices: Map<TenantId, Price> = Map(),
+  general_minimum: Cents? = none,
+  own_minimums: Map<TenantId, Cents> = Map(),
 
   // How many packets, requests and flushes may be unfinished at once. Only tests change it.
   max_unfinished: Size = 10_000_000,
