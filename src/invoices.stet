@@ -7,6 +7,9 @@ import ./workload { Cents, Count, Price, TenantId, Workload }
 pub data NoPrice { tenant: Text }
 pub data AmountTooLarge { tenant: Text }
 
+// What a tenant's cycles cost, and the least that's worth an invoice.
+pub data Terms { price: Price, minimum: Cents }
+
 pub data Line { tenant: Size, charges: Charges, amount: Cents }
 
 // One period's rows.
@@ -50,36 +53,41 @@ spec fn cents_in(list: [Invoice], tenant: Int) -> Int {
 
 pub spec fn Invoices.rows(self) -> Int { @list.sum(invoice => invoice.lines.size + 3) }
 
-// By every close, a tenant's amounts add up to the price of its cycles so far, rounded down once.
-pub spec fn is_priced_by(list: [Invoice], prices: [Price]) -> Bool {
+// By every close, a tenant's amounts add up to the price of its cycles so far, rounded down once,
+// apart from what's put off, which is less than its minimum.
+pub spec fn is_priced_by(list: [Invoice], terms: [Terms]) -> Bool {
   every count in 0..=list.size {
-    every tenant, price in prices {
-      cents_in(list[..count], tenant) == cost_of(cycles_in(list[..count], tenant, :total), price)
+    every tenant, own in terms {
+      put_off = cost_of(cycles_in(list[..count], tenant, :total), own.price)
+        - cents_in(list[..count], tenant)
+      put_off == 0 or 0 < put_off < own.minimum
     }
   }
 }
 
 spec fn cost_of(cycles: Int, price: Price) -> Int { cycles * price.cents / price.per }
 
-// Returns each tenant's price, in the order that they were declared.
-pub fn prices_in(workload: Workload) -> List<Price> {
-  var prices = List<Price>()
+// Returns each tenant's terms, in the order that they were declared.
+pub fn terms_in(workload: Workload) -> List<Terms> {
+  var terms = List<Terms>()
   for at, tenant in workload.tenants {
-    price = workload.own_prices.get(TenantId.at(workload.tenants, at)) else workload.general_price
-    prices.push(price else fail NoPrice { tenant })
+    id = TenantId.at(workload.tenants, at)
+    price = workload.own_prices.get(id) else workload.general_price else fail NoPrice { tenant }
+    minimum = workload.own_minimums.get(id) else workload.general_minimum else 0
+    terms.push(Terms { price, minimum })
   }
 
-  prices
+  terms
 }
 
-// What a tenant has been invoiced for so far.
+// What a tenant's rows add up to so far.
 data Tab { cycles: Cycles = 0, cents: Cents = 0 }
 
-pub fn Invoices.of(ledger: Ledger, prices: [Price]) -> Invoices {
+pub fn Invoices.of(ledger: Ledger, terms: [Terms]) -> Invoices {
   proved require ledger.holds.size() == 0
 
   claim if succeeds {
-    result.accounts == ledger.accounts and is_priced_by(result.list, prices)
+    result.accounts == ledger.accounts and is_priced_by(result.list, terms)
   }
 
   claim if succeeds {
@@ -92,9 +100,9 @@ pub fn Invoices.of(ledger: Ledger, prices: [Price]) -> Invoices {
   periods = ledger.periods else panic("a ledger that's invoiced keeps its periods")
   periods.check_rows(ledger.now, ledger.now)
   accounts = ledger.accounts
-  var tabs = List.filled(prices.size, Tab {}), list = List<Invoice>()
+  var tabs = List.filled(terms.size, Tab {}), list = List<Invoice>()
   for done, period in periods.list {
-    invariant list.size == done and is_priced_by(list, prices) and are_priced(tabs, prices)
+    invariant list.size == done and is_priced_by(list, terms) and are_priced(tabs, terms)
     invariant list.sum(invoice => invoice.lines.size + 3)
       == periods.list[..done].sum(each => closing_rows + each.tenants.size)
     invariant every tenant: Int, column: Column {
@@ -106,15 +114,17 @@ pub fn Invoices.of(ledger: Ledger, prices: [Price]) -> Invoices {
       tab.cycles == cycles_in(list, tenant, :total) and tab.cents == cents_in(list, tenant)
     }
 
-    list.push(invoice_for(period, accounts, prices, edit tabs))
+    list.push(invoice_for(period, accounts, terms, edit tabs))
   }
 
   Invoices { accounts, list }
 }
 
-spec fn are_priced(tabs: [Tab], prices: [Price]) -> Bool {
-  tabs.size == prices.size
-    and every at, tab in tabs { tab.cents == cost_of(tab.cycles, prices[at]) }
+spec fn are_priced(tabs: [Tab], terms: [Terms]) -> Bool {
+  tabs.size == terms.size and every at, tab in tabs {
+    put_off = cost_of(tab.cycles, terms[at].price) - tab.cents
+    put_off == 0 or 0 < put_off < terms[at].minimum
+  }
 }
 
 spec fn is_invoice_for(invoice: Invoice, period: Period) -> Bool {
@@ -131,12 +141,12 @@ spec fn is_invoice_for(invoice: Invoice, period: Period) -> Bool {
 fn invoice_for(
   period: Period,
   accounts: [Account],
-  prices: [Price],
+  terms: [Terms],
   edit tabs: List<Tab>,
 ) -> Invoice {
-  proved require are_priced(tabs, prices)
+  proved require are_priced(tabs, terms)
 
-  claim if succeeds { is_invoice_for(result, period) and are_priced(tabs, prices) }
+  claim if succeeds { is_invoice_for(result, period) and are_priced(tabs, terms) }
   claim if succeeds {
     every tenant, was in old tabs {
       tabs[tenant].cycles == was.cycles + cycles_in_lines(result.lines, tenant, :total)
@@ -147,7 +157,7 @@ fn invoice_for(
   entries = period.tenants.entry_list().sorted_by(each => each.key)
   var lines = List<Line>()
   for done, entry in entries {
-    invariant lines.size == done and are_priced(tabs, prices)
+    invariant lines.size == done and are_priced(tabs, terms)
     invariant lines.sum(line => line.charges.total) == entries[..done].sum(each => each.value.total)
     invariant every who: Int, column: Column {
       cycles_in_lines(lines, who, column) == entries[..done].sum(each => if each.key == who {
@@ -163,11 +173,17 @@ fn invoice_for(
     }
 
     (tenant, charges) = (entry.key, entry.value)
+    Terms { price, minimum } = terms[tenant]
     cycles = tabs[tenant].cycles + charges.total
-    cents = cycles.mul_div(prices[tenant].cents, prices[tenant].per, :floor)
+    cost = cycles.mul_div(price.cents, price.per, :floor)
       else fail AmountTooLarge { tenant: accounts[tenant].name }
-    lines.push(Line { tenant, charges, amount: cents - tabs[tenant].cents })
-    tabs[tenant] = Tab { cycles, cents }
+    owed = cost - tabs[tenant].cents
+
+    // Anything that was put off at a tenant's last row would never be invoiced.
+    is_last_row = cycles == accounts[tenant].total
+    amount = if owed >= minimum or is_last_row { owed } else { 0 }
+    lines.push(Line { tenant, charges, amount })
+    tabs[tenant] = Tab { cycles, cents: tabs[tenant].cents + amount }
   }
 
   Period { number, overhead, held, busy, .. } = period

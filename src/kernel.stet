@@ -6,7 +6,7 @@ import ./demand {
   Meter, charges_what_is_caused, cycles_of, demand, divides_by_what_is_caused, packet_demand,
   process_demand, script_demand, steps_demand, steps_of, traffic_demand,
 }
-import ./invoices { Invoices, is_priced_by, prices_in }
+import ./invoices { Invoices, is_priced_by, terms_in }
 import ./ledger {
   Account, AccountId, Batch, ClockOverflow, Container, ContainerId, Contribution, HoldId, Ledger,
   ProcessId, Tag, is_charged_for, weight_of,
@@ -99,13 +99,13 @@ pub fn invoice(workload: Workload) -> Invoices {
   proved require not workload.tenants.is_empty()
 
   claim if succeeds { charges_what_is_caused(workload, result.accounts) }
-  claim if succeeds { is_priced_by(result.list, prices_in(workload)) }
+  claim if succeeds { is_priced_by(result.list, terms_in(workload)) }
 
-  prices = prices_in(workload)
+  terms = terms_in(workload)
 
   // If there's no period, the first lasts as long as the clock does.
   periods = Periods.new(workload.period else Int.max_value(), workload.max_rows)
-  Invoices.of(run_to_end(workload, periods), prices)
+  Invoices.of(run_to_end(workload, periods), terms)
 }
 
 // Runs a workload until there's nothing left to do.
