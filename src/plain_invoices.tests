@@ -11,6 +11,7 @@ pub fn plain_invoices(plan: Plan, journal: Journal) -> List<Text> {
 
   end = journal.busy.last() else return rows
   length = plan.period else end
+  var invoiced = Map<Text, Int>()
   for number in 1..=end.ceil_div(length) {
     (open, close) = ((number - 1) * length, number * length)
     busy = journal.busy.count(cycle => open < cycle <= close)
@@ -24,7 +25,11 @@ pub fn plain_invoices(plan: Plan, journal: Journal) -> List<Text> {
 
       price = plan.prices.get(tenant) else plan.prices[""]
       cycles = total(so_far.filter(entry => entry.payer == tenant))
-      cents = cycles * price.cents / price.per - (cycles - total(mine)) * price.cents / price.per
+      owed = cycles * price.cents / price.per - (invoiced.get(tenant) else 0)
+      minimum = plan.minimums.get(tenant) else plan.minimums.get("")
+      has_next_row = journal.entries.any(entry => entry.payer == tenant and entry.cycle > close)
+      cents = if minimum is some(least) and owed < least and has_next_row { 0 } else { owed }
+      invoiced.get_or_insert(tenant, 0) += cents
       cells = columns.map(column => total(mine.filter(entry => entry.column == column)))
         + [total(mine), mine.sum(entry => entry.after_exit)]
       amount = "{cents / 100}.{cents / 10 % 10}{cents % 10}"

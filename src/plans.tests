@@ -28,6 +28,7 @@ pub data Plan {
   packets: List<Packets> = [],
   period: Int? = none,
   prices: Map<Text, Price> = Map(),  // By tenant. The general price is under "".
+  minimums: Map<Text, Int> = Map(),  // The same.
   text: Text = "",                   // The workload file that says all of this.
 }
 
@@ -59,7 +60,8 @@ pub fn random_plan(seed: u32) -> Plan {
   var rest: List<Declaration> = [:tenant, :tenant, :server, :server, :port, :port, :port]
   rest.grow_by(rng.below(6), :process)
   rest.grow_by(rng.below(4), :packets)
-  rest += [:period, :general_price, :own_price, :own_price]
+  rest += [:period, :general_price, :own_price, :own_price, :general_minimum]
+  rest.grow_by(rng.below(3), :own_minimum)
   for at in 0..setting_ranges.size { rest.push(:setting(at)) }
   rng.shuffle(edit rest)
   for declaration in rest {
@@ -73,6 +75,8 @@ pub fn random_plan(seed: u32) -> Plan {
       :period => plan.add_period(edit rng)
       :general_price => plan.add_price(edit rng, "")
       :own_price => plan.add_price(edit rng, pick(edit rng, plan.tenants))
+      :general_minimum => plan.add_minimum(edit rng, "")
+      :own_minimum => plan.add_minimum(edit rng, pick(edit rng, plan.tenants))
     }
   }
 
@@ -89,6 +93,8 @@ type Declaration =
   | period
   | general_price
   | own_price
+  | general_minimum
+  | own_minimum
 
 fn pick<T: Copy>(edit rng: Rng, choices: [T]) -> T { choices[rng.below(choices.size)] }
 
@@ -159,6 +165,15 @@ fn Plan.add_price(edit self, edit rng: Rng, tenant: Str) {
   @text.add("price {price.cents} per {price.per}")
   @text.add(if tenant == "" { "\n" } else { " for {tenant}\n" })
   @prices[tenant] = price
+}
+
+// Small minimums are often met exactly, and large ones never.
+fn Plan.add_minimum(edit self, edit rng: Rng, tenant: Str) {
+  if @minimums.has(tenant) or rng.below(3) == 0 { return }
+  cents = rng.below(pick(edit rng, [4, 40, 400, 4000]))
+  @text.add("minimum {cents}")
+  @text.add(if tenant == "" { "\n" } else { " for {tenant}\n" })
+  @minimums[tenant] = cents
 }
 
 // Ends a line with its options, in either order. One that has its default value is left out.

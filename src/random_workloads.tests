@@ -9,7 +9,7 @@ import ./plain_kernel { Bills, Charges, journal_of, most_unfinished, run_plainly
 import ./plain_statement { plain_statement }
 import ./plans { longest_time, random_plan }
 import ./statement { Statement }
-import ./workload { Setting, Workload }
+import ./workload { Setting, TenantId, Workload }
 
 fn bills_in(statement: Statement) -> Bills {
   var bills = Bills { busy: statement.busy, idle: statement.idle }
@@ -53,6 +53,48 @@ fn rows_of(invoices: Invoices) -> List<Text> {
 test "every row of the invoices agrees with the plain kernel's" (seed: u32) {
   plan = random_plan(seed)
   expect rows_of(kernel.invoice(parse(plan.text))) == plain_invoices(plan, journal_of(plan))
+}
+
+fn without_minimums(workload: Workload) -> Workload {
+  Workload { ..workload, general_minimum: none, own_minimums: Map() }
+}
+
+fn rows_without_amounts(workload: Workload) -> List<Text> {
+  rows_of(kernel.invoice(workload)).map(row => "{row.cut_last(',').0}")
+}
+
+// What a tenant is invoiced at each close.
+fn amounts_of(workload: Workload, tenant: Size) -> List<Int> {
+  kernel.invoice(workload).list.map(invoice => {
+    invoice.lines.sum(line => if line.tenant == tenant { line.amount } else { 0 })
+  })
+}
+
+test "a minimum changes only amounts" (seed: u32) {
+  workload = parse(random_plan(seed).text)
+  expect rows_without_amounts(workload) == rows_without_amounts(without_minimums(workload))
+  expect kernel.run(workload) == kernel.run(without_minimums(workload))
+}
+
+test "with a minimum, a tenant pays no more by any close, and the same in the end" (seed: u32) {
+  workload = parse(random_plan(seed).text)
+  for tenant in 0..workload.tenants.size {
+    amounts = amounts_of(workload, tenant)
+    usual = amounts_of(without_minimums(workload), tenant)
+    for count in 0..amounts.size { expect amounts[..count].sum() <= usual[..count].sum() }
+    expect amounts.sum() == usual.sum()
+  }
+}
+
+test "another tenant's minimum never changes my amounts" (seed: u32, minimum: u8) {
+  workload = parse(random_plan(seed).text)
+  for changed in 0..workload.tenants.size {
+    var other = copy workload
+    other.own_minimums[TenantId.at(workload.tenants, changed)] = minimum
+    for tenant in 0..workload.tenants.size {
+      expect tenant == changed or amounts_of(other, tenant) == amounts_of(workload, tenant)
+    }
+  }
 }
 
 test "neighbors don't change what a tenant pays for its processes and requests" (seed: u32) {
