@@ -65,6 +65,36 @@ pub spec fn is_priced_by(list: [Invoice], terms: [Terms]) -> Bool {
   }
 }
 
+// In the end, nothing is put off: a tenant's amounts add up to the price of its total.
+pub spec fn is_invoiced_in_full(list: [Invoice], accounts: [Account], terms: [Terms]) -> Bool {
+  every tenant, own in terms {
+    if accounts.get(tenant) is some(account) and account.payer is :tenant {
+      cents_in(list, tenant) == cost_of(account.total, own.price)
+    }
+  }
+}
+
+// At each close, a tenant is invoiced for all that it owes, or for nothing if that may be put off.
+// No other tenant's terms come into it.
+pub spec fn keeps_minimums(list: [Invoice], accounts: [Account], terms: [Terms]) -> Bool {
+  every at, invoice in list {
+    every tenant, own in terms {
+      cycles =
+        cycles_in(list[..at], tenant, :total) + cycles_in_lines(invoice.lines, tenant, :total)
+      cents_in_lines(invoice.lines, tenant)
+        == amount_due(cycles, cents_in(list[..at], tenant), own, total_of(accounts, tenant))
+    }
+  }
+}
+
+// The amount for a tenant that has been charged `cycles` of its `total`, and invoiced for `cents`.
+spec fn amount_due(cycles: Int, cents: Int, terms: Terms, total: Int) -> Int {
+  owed = cost_of(cycles, terms.price) - cents
+  if owed < terms.minimum and cycles != total { 0 } else { owed }
+}
+
+spec fn total_of(accounts: [Account], tenant: Int) -> Int { accounts.get(tenant)?.total else 0 }
+
 spec fn cost_of(cycles: Int, price: Price) -> Int { cycles * price.cents / price.per }
 
 // Returns each tenant's terms, in the order that they were declared.
@@ -87,7 +117,10 @@ pub fn Invoices.of(ledger: Ledger, terms: [Terms]) -> Invoices {
   proved require ledger.holds.size() == 0
 
   claim if succeeds {
-    result.accounts == ledger.accounts and is_priced_by(result.list, terms)
+    result.accounts == ledger.accounts
+      and is_priced_by(result.list, terms)
+      and is_invoiced_in_full(result.list, result.accounts, terms)
+      and keeps_minimums(result.list, result.accounts, terms)
   }
 
   claim if succeeds {
@@ -102,7 +135,8 @@ pub fn Invoices.of(ledger: Ledger, terms: [Terms]) -> Invoices {
   accounts = ledger.accounts
   var tabs = List.filled(terms.size, Tab {}), list = List<Invoice>()
   for done, period in periods.list {
-    invariant list.size == done and is_priced_by(list, terms) and are_priced(tabs, terms)
+    invariant list.size == done and is_priced_by(list, terms) and are_priced(tabs, accounts, terms)
+    invariant keeps_minimums(list, accounts, terms)
     invariant list.sum(invoice => invoice.lines.size + 3)
       == periods.list[..done].sum(each => closing_rows + each.tenants.size)
     invariant every tenant: Int, column: Column {
@@ -120,10 +154,10 @@ pub fn Invoices.of(ledger: Ledger, terms: [Terms]) -> Invoices {
   Invoices { accounts, list }
 }
 
-spec fn are_priced(tabs: [Tab], terms: [Terms]) -> Bool {
+spec fn are_priced(tabs: [Tab], accounts: [Account], terms: [Terms]) -> Bool {
   tabs.size == terms.size and every at, tab in tabs {
     put_off = cost_of(tab.cycles, terms[at].price) - tab.cents
-    put_off == 0 or 0 < put_off < terms[at].minimum
+    put_off == 0 or (0 < put_off < terms[at].minimum and tab.cycles != total_of(accounts, at))
   }
 }
 
@@ -144,20 +178,25 @@ fn invoice_for(
   terms: [Terms],
   edit tabs: List<Tab>,
 ) -> Invoice {
-  proved require are_priced(tabs, terms)
+  proved require are_priced(tabs, accounts, terms)
 
-  claim if succeeds { is_invoice_for(result, period) and are_priced(tabs, terms) }
+  claim if succeeds {
+    is_invoice_for(result, period) and are_priced(tabs, accounts, terms)
+  }
+
   claim if succeeds {
     every tenant, was in old tabs {
       tabs[tenant].cycles == was.cycles + cycles_in_lines(result.lines, tenant, :total)
         and tabs[tenant].cents == was.cents + cents_in_lines(result.lines, tenant)
+        and cents_in_lines(result.lines, tenant)
+          == amount_due(tabs[tenant].cycles, was.cents, terms[tenant], total_of(accounts, tenant))
     }
   }
 
   entries = period.tenants.entry_list().sorted_by(each => each.key)
   var lines = List<Line>()
   for done, entry in entries {
-    invariant lines.size == done and are_priced(tabs, terms)
+    invariant lines.size == done and are_priced(tabs, accounts, terms)
     invariant lines.sum(line => line.charges.total) == entries[..done].sum(each => each.value.total)
     invariant every who: Int, column: Column {
       cycles_in_lines(lines, who, column) == entries[..done].sum(each => if each.key == who {
@@ -172,11 +211,22 @@ fn invoice_for(
         and tabs[who].cents == was.cents + cents_in_lines(lines, who)
     }
 
+    invariant every who, was in old tabs {
+      tabs[who].cents - was.cents
+        == amount_due(tabs[who].cycles, was.cents, terms[who], total_of(accounts, who))
+    }
+
+    // A tenant has one row at most.
+    invariant every at in done..entries.size {
+      tabs.get(entries[at].key) == (old tabs).get(entries[at].key)
+    }
+
     (tenant, charges) = (entry.key, entry.value)
     Terms { price, minimum } = terms[tenant]
     cycles = tabs[tenant].cycles + charges.total
     cost = cycles.mul_div(price.cents, price.per, :floor)
       else fail AmountTooLarge { tenant: accounts[tenant].name }
+    prove cost >= cost_of(tabs[tenant].cycles, price)  // More cycles never cost less.
     owed = cost - tabs[tenant].cents
 
     // Anything that was put off at a tenant's last row would never be invoiced.

@@ -6,7 +6,7 @@ import ./demand {
   Meter, charges_what_is_caused, cycles_of, demand, divides_by_what_is_caused, packet_demand,
   process_demand, script_demand, steps_demand, steps_of, traffic_demand,
 }
-import ./invoices { Invoices, is_priced_by, terms_in }
+import ./invoices { Invoices, is_invoiced_in_full, is_priced_by, keeps_minimums, terms_in }
 import ./ledger {
   Account, AccountId, Batch, ClockOverflow, Container, ContainerId, Contribution, HoldId, Ledger,
   ProcessId, Tag, is_charged_for, weight_of,
@@ -100,6 +100,13 @@ pub fn invoice(workload: Workload) -> Invoices {
 
   claim if succeeds { charges_what_is_caused(workload, result.accounts) }
   claim if succeeds { is_priced_by(result.list, terms_in(workload)) }
+  claim if succeeds {
+    is_invoiced_in_full(result.list, result.accounts, terms_in(workload))
+  }
+
+  claim if succeeds {
+    keeps_minimums(result.list, result.accounts, terms_in(workload))
+  }
 
   terms = terms_in(workload)
 
