@@ -8,7 +8,14 @@ printf 'period 2\nprice 1 per 3\nset switch 0\ntenant a\nprocess p of a\nwork 49
 [ "$(wc -l < out)" -eq 1000001 ]
 [ "$(tail -n 1 out)" = '250000,busy cycles,,,,,,1,,' ]
 
-# If another tenant uses that cycle, there's one row too many.
+# With a minimum, its 1666.66 comes as 1,666 invoices of 1.00, and then the rest in its last row.
+{ cat full; echo 'minimum 100'; } | "$PROGRAM" --invoices > put_off
+[ "$(cut -d , -f 1-9 put_off | cksum)" = "$(cut -d , -f 1-9 out | cksum)" ]
+[ "$(grep -c ',1\.00$' put_off)" -eq 1666 ]
+[ "$(grep -c ',0\.00$' put_off)" -eq 248333 ]
+grep -qx '250000,a,1,0,0,0,0,1,0,0\.66' put_off
+
+# If another tenant uses the idle cycle, there's one row too many.
 printf 'tenant b\nprocess q of b at 499_999\nwork 1\n' >> full
 code=0
 "$PROGRAM" --invoices full > out 2> err || code=$?
