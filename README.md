@@ -58,6 +58,7 @@ Declare each name before you use it. A server can only ask servers above it. Tim
 | `set SETTING CYCLES` | Changes a setting for the whole run |
 | `period CYCLES` | The length of a billing period, at least 1. Without it, the whole run is period 1 |
 | `price CENTS per CYCLES [for TENANT]` | The general price, or a tenant's own, which overrides it. Each is given once at most |
+| `minimum CENTS [for TENANT]` | The [smallest amount that's worth invoicing](#minimums), from 0 to 2^63 - 1. A tenant's own overrides the general one, even if it's lower. Each is given once at most |
 
 | Step | Meaning |
 |-|-|
@@ -128,13 +129,27 @@ the cycles that are spent but not yet charged, and the cycles spent in the perio
 
 Cycles belong to the period in which they're spent, but a flush's or an interrupt's all belong to the
 one in which it's settled. An amount is the price of all the tenant's cycles so far, rounded down to
-a cent, less its earlier amounts. So Bob's half cent from period 1 is paid in period 3.
+a cent, less its earlier amounts, unless a [minimum](#minimums) puts it off. So Bob's half cent from
+period 1 is paid in period 3.
+
+Import the payer column as text. A tenant's name is printed exactly as it was declared, and a
+spreadsheet may take one such as `007` or `-A1` for a number or a formula.
 
 With `--invoices`, a workload is also refused, and gets no rows, if:
 
 - A tenant has no price, even one with no work.
 - There would be more than 1,000,000 rows under the heading.
 - A tenant's amounts would add up to more than 2^63 - 1 cents.
+
+### Minimums
+
+If a tenant owes less than its minimum at a row, the amount is `0.00`, and what it owes is put off to
+its next row. Otherwise the amount is all that it owes. So with `minimum 50`, amounts of 0.20, 0.20,
+0.20 and 0.50 become 0.00, 0.00, 0.60 and 0.50. A minimum changes nothing but amounts, and a tenant
+that none covers has nothing put off.
+
+A tenant's last row has all that it owes, even if that's less than its minimum, so that its amounts
+still add up to the price of its total. With `minimum 50`, 0.20 and 0.20 become 0.00 and 0.40.
 
 ## What's proved
 
@@ -186,8 +201,12 @@ The invoices, for periods of any length:
 
 - A tenant's rows add up, in every column, to its account at the end of that run, which is what a
   statement prints.
-- By every close, its amounts add up to the price of its cycles so far, rounded down once. Finding
-  which price is its own is only tested.
+- Its amounts add up to the price of its total, rounded down once, whatever its minimum.
+- By every close, they add up to the price of its cycles so far, rounded down once, apart from what's
+  put off. That's nothing, or else less than its minimum, so it's never invoiced early.
+- At each close, it's invoiced for nothing if it owes less than its minimum and has more cycles to
+  come, and otherwise for all that it owes. So its amounts depend only on its own cycles, price and
+  minimum. Finding which price and minimum are its own is only tested.
 - A period's tenant totals, overhead and held at close add up to its busy cycles plus what was held
   at the close before. Nothing is held at the last close.
 - A cycle that the ledger spends for a tenant is in that tenant's row for the period that the clock
@@ -216,7 +235,10 @@ examples test:
 - Who gets the cycles left over from rounding, and the amount of "after exit".
 - That the limit on floods is 10,000,000, that a run within it isn't refused, and when each packet,
   request and flush begins and ends.
-- That periods, prices and `--invoices` don't change the run, and that periods are as long as declared.
+- That periods, prices, minimums and `--invoices` don't change the run, and that periods are as long
+  as declared.
+- That a workload has the same rows and cycles without its minimums, and that changing one tenant's
+  leaves the others' amounts as they were.
 - That identical turns, which are charged together and out of order, never cross a close.
 - Each period's overhead and busy cycles, which rows are printed and in what order, and that a batch
   isn't invoiced in a later period than its own.
