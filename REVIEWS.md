@@ -40,3 +40,62 @@ SPEC.md doesn't settle these, so they're unchanged.
    gets as far as being refused. A queue limit would need a rule for who pays for what's dropped.
 4. **Should an empty workload be refused?** If the program that pipes a workload in fails before it
    prints anything, the statement is all zeros, and the exit code is 0.
+
+## 2027-01-07, after invoices and minimums
+
+Tried: 10,000 random workloads against a separate model with exact integers, with periods from 1
+cycle, prices and minimums up to 2^63 - 1, and names such as `007` and `for`; owing exactly the
+minimum; malformed minimums; the clock's last cycle; both sides of the limits on rows and floods; a
+file that's doubled, cut short, linked or in UTF-16; the program's own output as input; lost output;
+many long jobs at once; and three planted mistakes. No run panicked, and none differed from the model.
+
+### Bug, not yet fixed
+
+1. **Many processes with long work take minutes.** README.md says that a run's time grows with its
+   steps and packets, "but a step can be as long as you like". So each of these should take seconds
+   at most. Neither has a period or uses `--invoices`.
+
+   100,000 jobs of one step each, from 1 ms to 100 s at 3 GHz, took **341 s**. If each has
+   `work 150_000_000_000`, which is as much in all, they take 0.13 s. The first 10,000 jobs took
+   2.6 s, 20,000 took 11 s, and 50,000 took 77 s.
+
+       { echo 'tenant a'
+         for i in $(seq 100000); do echo "process p$i of a"; echo "work $((i * 3000000))"; done
+       } | tmp/main
+
+   A month of work by 1,000 processes, with one packet a second, took **218 s**. Without the packets
+   it takes 0.01 s, and with the packets but `work 7_776`, 0.16 s.
+
+       { echo 'tenant a'
+         for i in $(seq 1000); do echo "process p$i of a"; echo 'work 7_776_000_000_000'; done
+         echo 'packets 2_592_000 to 80 every 3_000_000_000'
+       } | tmp/main
+
+### What the claims permit
+
+Each of these mistakes passed every proof. Tests catch all three, and README.md now says, beside
+each rule, which part is only tested.
+
+- Adding a switch back to the driver or the flusher, after the timer, to its batch, so that tenants
+  pay for it. README.md had called it proved that no tenant does.
+- Charging a tenant for a switch when its thread ran last, so that none was needed.
+- Letting identical turns that are charged together cross a close, which puts cycles in the wrong
+  periods. README.md listed that as only tested, but also called "never invoiced early" proved.
+
+### For the owner to decide
+
+1. **Should a tenant's last row be invoiced below its minimum?** This is NOTES.md's open question.
+   The ticket says that such a row is 0.00, with no exception. With `minimum 50`, amounts of 0.20,
+   0.20, 0.20 and 0.01 become 0.00, 0.00, 0.60 and 0.01. With no `period`, every row is a last row,
+   so a minimum does nothing at all: a team that bills each month as one run still sends invoices
+   for 0.03.
+2. **Should a tenant's "switches" depend on who else is running?** A process with `sleep 10_000` and
+   `repeat 1000` pays 1,500 cycles when it's alone. Add `packets 2000 to 9 every 8000`, for a port
+   that nobody owns, and it pays 1,501,500. Another tenant's process that does the same as it has
+   that effect too. Rule 8 allows it, but a stranger can raise a bill a thousandfold.
+3. **Should rounding be carried between batches, now that it's money?** The first review's two equal
+   tenants, with `interrupt 1`, `identify 0`, `switch 0` and `price 1 per 1`, are invoiced 1000.00 and
+   nothing. It's less than a cycle for each batch, so it matters little at real prices.
+4. **Should a workload that may be cut short be refused?** `head -c -30 examples/shared_flush.txt`
+   ends in `work 10_00`, with no line ending. It's invoiced with exit code 0: Ann pays 2.85 in place
+   of 1.37, and Bob 0.37 in place of 4.40. The format has no mark for its end.
