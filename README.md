@@ -156,6 +156,9 @@ still add up to the price of its total. With `minimum 50`, 0.20 and 0.20 become 
 These hold of every run that gets as far as a statement or invoices. They begin with the workload as
 it was parsed, and end before the numbers become text.
 
+When threads take many identical turns, the kernel charges those turns together. For those turns,
+it's only tested who pays for the switches, and that each cycle is in the right period.
+
 The kernel, against what [src/demand.stet](src/demand.stet) works out from the workload alone:
 
 - A tenant's "own work" and "in servers" are exactly the cycles of its processes, its ports'
@@ -165,11 +168,12 @@ The kernel, against what [src/demand.stet](src/demand.stet) works out from the w
   Its contributions to interrupts are exactly those pages, its reads and its ports' packets.
 - No cycles are still held, waiting for an owner, when the statement is made.
 
-A context switch, unless it's in a run of identical turns that are charged together:
+Who pays for a context switch, though when one is needed is only tested:
 
-- No tenant pays for a switch to a thread that's marked as stopped by the timer.
+- No tenant is charged directly for a switch back to a thread that's marked as stopped by the timer.
+  That tenants don't pay for it later, as part of an interrupt or a flush, is only tested.
 - Any other switch to a process or a server goes in the "switches" of the tenant whose work it starts
-  or resumes, and no other tenant pays. One to the driver or the flusher is held with its batch.
+  or resumes, and no other tenant pays. Any other to the driver or the flusher is held with its batch.
 
 The limit on floods:
 
@@ -197,21 +201,21 @@ The statement:
 - There's none for a workload that declares no tenant.
 - A tenant's five columns add up to its total, and "after exit" is at most that.
 
-The invoices, for periods of any length:
+The invoices, for periods of any length. Finding each tenant's price and minimum is only tested.
 
 - A tenant's rows add up, in every column, to its account at the end of that run, which is what a
   statement prints.
 - Its amounts add up to the price of its total, rounded down once, whatever its minimum.
-- By every close, they add up to the price of its cycles so far, rounded down once, apart from what's
-  put off. That's nothing, or else less than its minimum, so it's never invoiced early.
+- By any close, it's never been invoiced for more than the price of the cycles in its rows so far,
+  rounded down once. Any of that price that's put off is less than its minimum.
 - At each close, it's invoiced for nothing if it owes less than its minimum and has more cycles to
   come, and otherwise for all that it owes. So its amounts depend only on its own cycles, price and
-  minimum. Finding which price and minimum are its own is only tested.
+  minimum.
 - A period's tenant totals, overhead and held at close add up to its busy cycles plus what was held
   at the close before. Nothing is held at the last close.
-- A cycle that the ledger spends for a tenant is in that tenant's row for the period that the clock
-  is in. A held cycle is in no tenant's row until it's settled, and then never in a period that
-  closed before that.
+- A cycle that's charged directly to a tenant is in its row for the period in which it's spent. A
+  held cycle is in no tenant's row until it's settled, and then never in a period that closed before
+  that.
 
 ## What's checked on every run
 
@@ -229,8 +233,10 @@ examples test:
 - Which batch each page, read or packet is in, and what each flush and interrupt costs.
 - That all of that cost is held for its owners, and none of it is booked as overhead.
 - The order of turns, and the amount of overhead.
-- Which threads are marked as stopped by the timer, who pays for the switches in a run of identical
-  turns, and that nothing but a switch adds to "switches".
+- When a switch is needed, which threads are marked as stopped by the timer, and that a switch back
+  to one of those is overhead.
+- Who pays for the switches in a run of identical turns, and that nothing but a switch adds to
+  "switches".
 - In the bill by process, which process is on the processor, and which tenant it's billed to.
 - Who gets the cycles left over from rounding, and the amount of "after exit".
 - That the limit on floods is 10,000,000, that a run within it isn't refused, and when each packet,
