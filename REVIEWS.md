@@ -99,3 +99,72 @@ each rule, which part is only tested.
 4. **Should a workload that may be cut short be refused?** `head -c -30 examples/shared_flush.txt`
    ends in `work 10_00`, with no line ending. It's invoiced with exit code 0: Ann pays 2.85 in place
    of 1.37, and Bob 0.37 in place of 4.40. The format has no mark for its end.
+
+## 2027-01-07, a third look
+
+Tried: memory, against README.md's figures; options, file names and odd numbers; closed and
+non-blocking streams, and a reader that stalls for a minute; files of 3 million `packets` lines, 5
+million steps, a million requests, a million readers, and 500,000 prices and minimums; and the 24
+given cases.
+
+In place of a model, which could share the code's reading of the rules, each of 3,000 random
+workloads was compared with five variants of itself: work cut into steps of at most one turn, a start
+10^15 periods later, periods three times as long, an idle tenant and server added, and the tenants
+declared in reverse. No wrong bill was found. The last review's bug is still there: its first 20,000
+jobs took 14 s.
+
+### Bugs, not yet fixed
+
+README.md says that memory grows with the processes and with what's waiting, and that at the limit of
+10,000,000, what's waiting takes up to "about 1.3 GB". Both of these break that.
+
+1. **Bursts that are long finished add up, until memory runs out.** Here 200 servers each get one
+   burst of a million packets. A burst takes 1.5 billion cycles and they're 10 billion apart, so at
+   most a tenth of the limit is ever waiting. It should take about what one burst does, which is
+   83 MB. It took **11.8 GB**. With 10 servers it took 0.6 GB, and with 50, 3.0 GB.
+
+       { echo 'tenant a'
+         for i in $(seq 200); do
+           printf "server s$i\non get\nwork 700\nport $i of a to s$i.get\n"
+           echo "packets 1_000_000 to $i at ${i}0_000_000_000"
+         done
+       } | tmp/main
+
+   Given 4 GB, by `ulimit -d 4000000`, it stopped with "The program ran out of memory", a stack trace,
+   exit code 102 and no statement. With every burst sent to port 1, the charges are the same, and it
+   takes 86 MB, with or without that `ulimit`.
+
+2. **A flood within the limit takes up to 3.2 GB.** Each of these should take about 1.3 GB at most, and
+   the second another 0.16 GB for its flushes' writers. The first, with one server and the default
+   settings, took **2.3 GB**, against 1.35 GB with `work 700`.
+
+       tenant a
+       server s
+       on get
+       work 9_000
+       port 80 of a to s.get
+       packets 10_000_000 to 80 every 2000
+
+   The second, whose settings are far-fetched, took **3.2 GB**.
+
+       tenant a
+       set flush 1000
+       set flush_delay 0
+       set disk_delay 1_000_000_000_000_000
+       process p of a repeat 10_000_000
+       write 1
+
+### For the owner to decide
+
+README.md or NOTES.md allows each of these.
+
+1. **Should the limit on floods count a flush's writers?** If the flusher falls behind, memory can run
+   out long before the run is refused. With the default settings, 1,000 processes that repeat
+   `write 10` and `sleep 1_000_000` take 0.23 GB for 20,000 rounds, and 2.3 GB for 200,000.
+2. **Should a `repeat` of plain work be as quick as one long step?** `repeat 1_000_000_000` of
+   `work 1_000` is under six minutes at 3 GHz, and takes 14 s. At that rate, a month would take 30 hours.
+3. **Should a Unicode line separator in a comment be refused?** Some editors show U+2028 as a new
+   line, but only LF and CR end one here. So `work 5 # c<U+2028>work 7` bills 5 cycles, with no warning.
+4. **Should a byte order mark be allowed after line 1?** Two files that each begin with one are
+   refused when they're joined by `cat`. The mark is invisible in the message, which reads
+   `line 2: unknown keyword 'tenant'`.
