@@ -37,6 +37,13 @@ test "each failure has its message and exit code, and prints no statement" with 
   })
 }
 
+test "a workload that's cut off in its last line is refused" with scenarios {
+  expect_no_invoices(
+    "price 1 per 100\ntenant a\nprocess p of a\nwork 10_00",
+    "line 4: the line has no ending, so the workload may have been cut short",
+  )
+}
+
 const no_tenant = "whocaused: the workload declares no tenant\n"
 
 test "empty input is refused" with scenarios {
