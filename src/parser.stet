@@ -48,6 +48,11 @@ type Parser {
 pub fn parse(input: [u8]) -> Workload {
   claim if succeeds { has_no_circle(result.scripts) }
 
+  // Nothing is read from a workload that stops in the middle of a line.
+  claim if succeeds and input.last() is some(last) {
+    last is '\r' | '\n' or input == "\u{feff}".bytes
+  }
+
   var parser = Parser {}, line_number = 0
   text = input.strip_prefix("\u{feff}") else input
   for line in text.replace("\r\n", "\n").split_in(line_endings) {

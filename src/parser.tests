@@ -1,8 +1,10 @@
 import random
 import ./plans { random_plan }
 
-fn refusal(text: Str) -> Text {
-  _ = parse(text) catch e { return "{e.line_number}: {e.message}" }
+const cut_short = "the line has no ending, so the workload may have been cut short"
+
+fn refusal(input: [u8]) -> Text {
+  _ = parse(input) catch e { return "{e.line_number}: {e.message}" }
   "accepted"
 }
 
@@ -56,6 +58,21 @@ test "comments, indentation and line endings change neither a workload nor its l
 
   expect parse(dressed) == parse(plain)
   expect refusal("{dressed}oops") == "{plain.lines().size + 1}: unknown keyword 'oops'"
+}
+
+test "a workload that's cut inside any line is refused for that line" (seed: u32, place: u16) {
+  var rng = random.new(seed), whole = List<u8>(), cuts = List<(Size, Int)>()
+  for at, line in random_plan(seed).text.lines() {
+    for byte in " {line}{["", " ", " # é"][rng.below(3)]}".bytes {
+      whole.push(byte)
+      cuts.push((whole.size, at + 1))
+    }
+
+    whole.extend(["\n", "\r\n", "\r"][rng.below(3)])
+  }
+
+  (size, line_number) = cuts[Int(place) % cuts.size]
+  expect refusal(whole[..size]) == "{line_number}: {cut_short}"
 }
 
 test "a mistake is reported with its line" {
