@@ -19,6 +19,7 @@
 13. A minimum changes only amounts. The rows, and the cycles in them, are the same without it.
 14. By any close, I've been invoiced no more than I would have been with no minimum.
 15. Another tenant's minimum never changes my amounts.
+16. I'm never billed from a workload that stops in the middle of a line.
 
 ## Other rules
 - The machine has one processor.
@@ -37,7 +38,7 @@
 - The disk takes the same time for every request, and has no queue.
 - Replies, and starting a read or a write, cost no cycles. Nor does passing a packet to its server, beyond `identify`.
 - In the bill by process, `[kernel]` has the context switches, and the interrupts that came while no thread was on the processor.
-- A workload's line ends with LF, CR LF or CR.
+- A workload's line ends with LF, CR LF or CR. A last line with none is reported after the mistakes in earlier lines, and before any other in that line. A workload that's empty, or only a byte order mark, has no last line, and is refused for having no tenant.
 - Names have ASCII letters, digits, `_` and `-`. A server and a process can't share one. A setting can be set once, and a port, from 1 to 65,535, has one owner.
 - A run that would pass cycle 2^63 - 1, or put more pages than that in one flush, is refused and prints no statement.
 - No packet is ever dropped. A run is refused as soon as more than 10,000,000 packets, requests and flushes are unfinished at once. Processes, reads and dirty pages don't count.

@@ -28,6 +28,7 @@ if the output couldn't be written, and 141 if the pipe that it went to was close
 refused, and gets no statement, if:
 
 - It has a mistake, or declares no tenant.
+- Its last line has no line ending, so that it may have been cut short.
 - It overflows the clock.
 - More than 10,000,000 packets, requests and flushes, counted together, are unfinished at once. A
   whole run may have any number, and none is ever dropped.
@@ -46,6 +47,10 @@ refused, and gets no statement, if:
 
 Declare each name before you use it. A server can only ask servers above it. Times are in cycles,
 `#` begins a comment, and indentation is ignored.
+
+Every line needs a line ending, even a last one that has only a comment or spaces. Without it, the
+workload may have been cut short, and is refused. A cut between two lines can't be seen, so a
+workload that has lost whole lines is billed for what's left.
 
 | Declaration | Meaning |
 |-|-|
@@ -153,7 +158,9 @@ still add up to the price of its total. With `minimum 50`, 0.20 and 0.20 become 
 
 ## What's proved
 
-These hold of every run that gets as far as a statement or invoices. They begin with the workload as
+A workload that stops in the middle of a line is never read, and so never billed.
+
+The rest hold of every run that gets as far as a statement or invoices. They begin with the workload as
 it was parsed, and end before the numbers become text.
 
 When threads take many identical turns, the kernel charges those turns together. For those turns,

@@ -2,9 +2,11 @@ import ./ledger { Account, ClockOverflow }
 import ./parser { parse }
 import ./periods { TooManyRows }
 
+fn parse_lines(lines: Str) -> Workload { parse("{lines}\n") }
+
 // Runs a workload of the tenants ann and bob, in which a context switch costs 10 cycles.
 fn simulate_with(lines: Str) -> Statement {
-  run(parse("set switch 10\ntenant ann\ntenant bob\n{lines}"))
+  run(parse("set switch 10\ntenant ann\ntenant bob\n{lines}\n"))
 }
 
 fn Statement.account(self, name: Str) -> Account {
@@ -112,7 +114,7 @@ test "requests that outlive their process are charged to its tenant, and not to 
 }
 
 test "a tenant that fills the machine with switches pays for all of them" {
-  bill = run(parse("""
+  bill = run(parse_lines("""
     tenant ann
     process one of ann repeat 1_000
       sleep 0
@@ -174,7 +176,7 @@ test "a disk's interrupt is charged to the reader, and not to the process that i
 }
 
 test "an interrupt's time is charged to nobody until the driver has had its turn" {
-  workload = parse("""
+  workload = parse_lines("""
     {devices}
     set switch 0
     tenant ann
@@ -292,7 +294,7 @@ test "a flush can't take the clock past its end" {
 
 // The lowest limit on what's unfinished that lets a workload run.
 fn limit_needed(lines: Str) -> Int {
-  var workload = parse("tenant ann\ntenant bob\n{lines}")
+  var workload = parse("tenant ann\ntenant bob\n{lines}\n")
   for limit in 0..=1000 {
     workload.max_unfinished = limit
     _ = run(workload) catch Flood(_) { continue }
@@ -334,7 +336,7 @@ test "processes and their reads don't count as unfinished" {
 // Each of these would be far over its time limit, if it ran as far as its next close.
 test "a run stops at the row that's one too many, in the middle of a period" {
   (max_rows, rest) = each((2, ""), (3, ""), (4, "port 80 of bob to web.page\npackets 1 to 80"))
-  workload = parse("""
+  workload = parse_lines("""
     price 1 per 1
     tenant ann
     tenant bob
@@ -349,12 +351,12 @@ test "a run stops at the row that's one too many, in the middle of a period" {
 
 test "many long steps are refused for their rows before they're run through" {
   jobs = List.filled_by(2000, at => "process job{at} of ann\nwork 1_000_000_000_000_000")
-  workload = parse("period 1_000_000_000\nprice 1 per 1\ntenant ann\n{jobs.join("\n")}")
+  workload = parse("period 1_000_000_000\nprice 1 per 1\ntenant ann\n{jobs.join("\n")}\n")
   expect invoice(workload) fails TooManyRows { limit: 1_000_000 }
 }
 
 test "idle periods take no time, and have no rows" {
-  workload = parse("""
+  workload = parse_lines("""
     period 1
     price 1 per 1
     set switch 0

@@ -19,14 +19,14 @@ test "prints the statement for a file or for standard input" with scenarios {
 
 test "each failure has its message and exit code, and prints no statement" with scenarios {
   with_tool(() => {
-    expect run_command("", input: "tenant a\nwrok 5")
+    expect run_command("", input: "tenant a\nwrok 5\n")
       == CommandResult { exit_code: 1, stderr: "whocaused: line 2: unknown keyword 'wrok'\n" }
-    expect run_command("", input: "{small}work 9223372036854775807") == CommandResult {
+    expect run_command("", input: "{small}work 9223372036854775807\n") == CommandResult {
       exit_code: 1,
       stderr: "whocaused: the workload runs past cycle 9223372036854775807, where the clock ends\n",
     }
 
-    expect run_command("", input: "{small}write 9223372036854775807\nwrite 1") == CommandResult {
+    expect run_command("", input: "{small}write 9223372036854775807\nwrite 1\n") == CommandResult {
       exit_code: 1,
       stderr: "whocaused: a flush would have more than 9223372036854775807 pages\n",
     }
@@ -42,6 +42,13 @@ test "a workload that's cut off in its last line is refused" with scenarios {
     "price 1 per 100\ntenant a\nprocess p of a\nwork 10_00",
     "line 4: the line has no ending, so the workload may have been cut short",
   )
+}
+
+test "a carriage return ends the last line too" with scenarios {
+  input = "price 1 per 100\rtenant a\rprocess p of a\rwork 10_000\r"
+  with_tool(() => {
+    expect run_command("--invoices", input).stdout.lines()[1] == "1,a,10000,0,1500,0,0,11500,0,1.15"
+  })
 }
 
 const no_tenant = "whocaused: the workload declares no tenant\n"
@@ -62,10 +69,10 @@ test "a valid workload gets a statement just if it declares a tenant" with scena
   ].join("")
   with_tool(() => {
     expect run_command("", input: rest) == CommandResult { exit_code: 1, stderr: no_tenant }
-    expect run_command("", input: "{rest}oops").stderr.ends_with("unknown keyword 'oops'\n")
+    expect run_command("", input: "{rest}oops\n").stderr.ends_with("unknown keyword 'oops'\n")
 
     // A tenant with no work gets its zeros.
-    quiet = run_command("", input: "{rest}tenant ann")
+    quiet = run_command("", input: "{rest}tenant ann\n")
     expect quiet.exit_code == 0
     expect quiet.stdout.lines()[2].words().list().join(" ") == "ann 0 0 0 0 0 0 0"
   })
@@ -81,7 +88,7 @@ test "a reader that goes away ends the tool with 141" with scenarios {
 
 fn expect_statement(workload: Str, statement: Str) {
   with_tool(() => {
-    expect run_command("", input: workload)
+    expect run_command("", input: "{workload}\n")
       == CommandResult { exit_code: 0, stdout: "{statement}\n" }
   })
 }
@@ -311,7 +318,7 @@ const heading =
 
 fn expect_invoices(workload: Str, rows: Str) {
   with_tool(() => {
-    expect run_command("--invoices", input: workload)
+    expect run_command("--invoices", input: "{workload}\n")
       == CommandResult { exit_code: 0, stdout: "{heading}\n{rows}\n" }
   })
 }
@@ -507,7 +514,7 @@ test "two tenants that each compute for a month get their invoices promptly" wit
 
 test "a run with no busy cycle has only the heading" with scenarios {
   with_tool(() => {
-    expect run_command("--invoices", input: "tenant a\nprice 1 per 1")
+    expect run_command("--invoices", input: "tenant a\nprice 1 per 1\n")
       == CommandResult { exit_code: 0, stdout: "{heading}\n" }
   })
 }
@@ -523,9 +530,9 @@ test "a missing price is reported after a mistake or no tenant, and before the r
   unpriced = "tenant a\ntenant quiet\nprice 5 per 1_000 for a\nprocess p of a\n  work 10\n"
   (workload, message) = each(
     (unpriced, "tenant 'quiet' has no price"),
-    ("{unpriced}work {Int.max_value()}", "tenant 'quiet' has no price"),
-    ("{unpriced}oops", "line 6: unknown keyword 'oops'"),
-    ("period 5", "the workload declares no tenant"),
+    ("{unpriced}work {Int.max_value()}\n", "tenant 'quiet' has no price"),
+    ("{unpriced}oops\n", "line 6: unknown keyword 'oops'"),
+    ("period 5\n", "the workload declares no tenant"),
   )
   expect_no_invoices(workload, message)
 }
@@ -541,7 +548,7 @@ test "too large an amount stops the invoices, and not the statement" with scenar
 
 test "a run that overflows the clock gets no invoices" with scenarios {
   expect_no_invoices(
-    "period 10\nprice 1 per 1\n{small}sleep {Int.max_value()}",
+    "period 10\nprice 1 per 1\n{small}sleep {Int.max_value()}\n",
     "the workload runs past cycle 9223372036854775807, where the clock ends",
   )
 }

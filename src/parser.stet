@@ -55,10 +55,17 @@ pub fn parse(input: [u8]) -> Workload {
 
   var parser = Parser {}, line_number = 0
   text = input.strip_prefix("\u{feff}") else input
-  for line in text.replace("\r\n", "\n").split_in(line_endings) {
+  whole_lines = text[..(text.find_last_where(byte => byte is '\r' | '\n') else -1) + 1]
+  for line in whole_lines.replace("\r\n", "\n").split_in(line_endings) {
     line_number += 1
     (code, _) = line.cut('#')
     parser.add_line(code) catch e { fail InvalidLine { line_number, message: e.message } }
+  }
+
+  // The loop's last line was an empty one, in the place of whatever follows the last line ending.
+  if whole_lines.size < text.size {
+    message = "the line has no ending, so the workload may have been cut short"
+    fail InvalidLine { line_number, message }
   }
 
   parser.workload

@@ -3,13 +3,17 @@ import ./plans { random_plan }
 
 const cut_short = "the line has no ending, so the workload may have been cut short"
 
-fn refusal(input: [u8]) -> Text {
+fn outcome(input: [u8]) -> Text {
   _ = parse(input) catch e { return "{e.line_number}: {e.message}" }
   "accepted"
 }
 
+// These two end the last line.
+fn refusal(lines: Str) -> Text { outcome("{lines}\n") }
+fn parse_lines(lines: Str) -> Workload { parse("{lines}\n") }
+
 test "reads settings, tenants and processes" {
-  workload = parse("""
+  workload = parse_lines("""
     set switch 7  # cheap
     tenant ann
     tenant bob
@@ -28,14 +32,14 @@ test "reads settings, tenants and processes" {
 
 test "options can be in either order, or alone" {
   line = each("at 4 repeat 2", "repeat 2 at 4")
-  process = parse("tenant a\nprocess p of a {line}").processes[0]
+  process = parse_lines("tenant a\nprocess p of a {line}").processes[0]
   expect process.start == 4 and process.rounds == 2
-  expect parse("tenant a\nprocess p of a at 4").processes[0].start == 4
-  expect parse("tenant a\nprocess p of a repeat 2").processes[0].rounds == 2
+  expect parse_lines("tenant a\nprocess p of a at 4").processes[0].start == 4
+  expect parse_lines("tenant a\nprocess p of a repeat 2").processes[0].rounds == 2
 }
 
 test "a file from Windows is read the same" {
-  expect parse("\u{feff}tenant a\r\ntenant b\r\n") == parse("tenant a\ntenant b")
+  expect parse("\u{feff}tenant a\r\ntenant b\r\n") == parse("tenant a\ntenant b\n")
 }
 
 test "a comment doesn't hide the line after a carriage return" {
@@ -72,7 +76,14 @@ test "a workload that's cut inside any line is refused for that line" (seed: u32
   }
 
   (size, line_number) = cuts[Int(place) % cuts.size]
-  expect refusal(whole[..size]) == "{line_number}: {cut_short}"
+  expect outcome(whole[..size]) == "{line_number}: {cut_short}"
+}
+
+test "a line that's cut short is reported after earlier lines' mistakes, and before its own" {
+  expect outcome("tenant a\nprocess p of b\n  work 1") == "2: no tenant 'b' is declared above"
+  expect outcome("tenant a\n{each("oops", "tenant a", "work 1", " ", "#")}") == "2: {cut_short}"
+  expect outcome("tenant a\r\nprocess p of a\r\n  work 10\r\n  # and th") == "4: {cut_short}"
+  expect outcome("\u{feff}".bytes[..2]) == "1: {cut_short}"
 }
 
 test "a mistake is reported with its line" {
@@ -88,7 +99,7 @@ test "a mistake is reported with its line" {
     == "2: expected 'process NAME of TENANT [at TIME] [repeat COUNT]'"
   expect refusal("tenant a\nprocess p of a\ntenant b\nwork 1")
     .starts_with("4: a step has to follow")
-  expect parse([0xff]) fails InvalidLine { line_number: 1, .. }
+  expect outcome([0xff, '\n']) == "1: the line isn't UTF-8"
 }
 
 test "a number has to be in its range" {
@@ -116,12 +127,13 @@ test "a port has one owner, and packets may go to any port" {
   site = "tenant t\nserver a\non x\nport 80 of t to a.x"
   expect refusal("{site}\nport 80 of t to a.x") == "5: port 80 already has an owner"
   expect refusal("packets 1 to 65536") == "1: expected a whole number from 1 to 65535, not '65536'"
-  expect parse("{site}\npackets 3 to 23 every 9 at 4").traffic
+  expect parse_lines("{site}\npackets 3 to 23 every 9 at 4").traffic
     == [Traffic { port: 23, count: 3, start: 4, gap: 9 }]
 }
 
 test "reads the period and the prices" {
-  workload = parse("price 0 per 1\ntenant a\ntenant for\nperiod 5_000\nprice 7 per 20 for for")
+  workload =
+    parse_lines("price 0 per 1\ntenant a\ntenant for\nperiod 5_000\nprice 7 per 20 for for")
   expect workload.period == 5000 and workload.general_price == Price { cents: 0, per: 1 }
   expect workload.own_prices.map((tenant, price) => (Int(tenant), price))
     == [(1, Price { cents: 7, per: 20 })]
@@ -149,7 +161,8 @@ test "a period or a price ends the declaration above it" {
 }
 
 test "reads the minimums" {
-  workload = parse("tenant a\ntenant for\nminimum 0 for for\nminimum 9_223_372_036_854_775_807")
+  workload =
+    parse_lines("tenant a\ntenant for\nminimum 0 for for\nminimum 9_223_372_036_854_775_807")
   expect workload.general_minimum == Int.max_value()
   expect workload.own_minimums.map((tenant, cents) => (Int(tenant), Int(cents))) == [(1, 0)]
 }
