@@ -553,6 +553,16 @@ test "a run that overflows the clock gets no invoices" with scenarios {
   )
 }
 
+test "a process that can't fit on the clock is refused at once" with scenarios {
+  with_tool(() => {
+    expect run_command("", input: "tenant a\nprocess p of a repeat {Int.max_value()}\nwork 2\n")
+      == CommandResult {
+        exit_code: 1,
+        stderr: "whocaused: the workload runs past cycle 9223372036854775807, where the clock ends\n",
+      }
+  })
+}
+
 test "a long step in short periods is refused for its rows, but gets a statement" with scenarios {
   workload = "period 1\nprice 1 per 1\ntenant a\nprocess p of a\n  work 1_000_000_000_000_000\n"
   expect_no_invoices(workload, "the invoices would have more than 1,000,000 rows")
