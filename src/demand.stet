@@ -98,6 +98,13 @@ pub spec fn steps_demand(
   steps_demand(workload, script, count - 1, run_as, counted) + spent + caused
 }
 
+// When a process would exit, if only its own `work` and `sleep` took any time.
+pub spec fn earliest_exit(workload: Workload, process: Process) -> Int {
+  steps = steps_of(workload, Int(process.script))
+  process.start
+    + process.rounds * steps.sum(step => if step is :work(n) | :sleep(n) { n } else { 0 })
+}
+
 pub spec fn cycles_of(workload: Workload, step: Step) -> Int {
   match step {
     :work(cycles) => cycles

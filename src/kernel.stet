@@ -3,8 +3,8 @@
 part audit, backlog, boot, devices, holds, laps, writeback
 
 import ./demand {
-  Meter, charges_what_is_caused, cycles_of, demand, divides_by_what_is_caused, packet_demand,
-  process_demand, script_demand, steps_demand, steps_of, traffic_demand,
+  Meter, charges_what_is_caused, cycles_of, demand, divides_by_what_is_caused, earliest_exit,
+  packet_demand, process_demand, script_demand, steps_demand, steps_of, traffic_demand,
 }
 import ./invoices { Invoices, is_invoiced_in_full, is_priced_by, keeps_minimums, terms_in }
 import ./ledger {
@@ -123,6 +123,15 @@ fn run_to_end(workload: Workload, take periods: Periods?) -> Ledger {
   claim if succeeds { result.holds.size() == 0 }
   claim if succeeds { charges_what_is_caused(workload, result.accounts) }
   claim if succeeds { divides_by_what_is_caused(workload, result) }
+
+  // The run begins just if each process could fit on the clock by itself.
+  claim if every process in workload.processes {
+    earliest_exit(workload, process) <= Int.max_value()
+  } {
+    boot called
+  } else {
+    (fails ClockOverflow(_)) and boot never called
+  }
 
   var kernel = boot(workload, periods)
   while kernel.advance() {
