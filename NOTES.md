@@ -53,5 +53,5 @@
 - The general price covers tenants declared above and below it. A tenant's own price comes after that tenant's declaration. The same goes for minimums. Like any declaration, `period`, `price` and `minimum` end the process or server above them.
 - A row at which a tenant owes less than its minimum has the amount 0.00, and any other has all that it owes. Its last row always has all that it owes, even if other tenants' rows go on.
 - A tenant's name is printed exactly as it was declared, even `007` or `-A1`.
-- With `--invoices`, mistakes in lines are reported first, then "no tenant", and then the first tenant with no price, all before the run. A run that passes several limits may get any of their messages.
+- Mistakes in lines are reported first, then "no tenant", then with `--invoices` the first tenant with no price, and then a process that can't fit on the clock by itself, all before the run. A run that passes several limits may get any of their messages.
 - A run is refused for its rows as soon as it's known to need too many, and for an amount once it has ended.

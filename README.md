@@ -29,7 +29,9 @@ refused, and gets no statement, if:
 
 - It has a mistake, or declares no tenant.
 - Its last line has no line ending, so that it may have been cut short.
-- It overflows the clock.
+- It overflows the clock, which ends at cycle 2^63 - 1. It's refused at once if any one process's
+  start, plus its own `work` and `sleep` over all its repeats, passes that. Any other overflow is
+  only found when the run gets there.
 - More than 10,000,000 packets, requests and flushes, counted together, are unfinished at once. A
   whole run may have any number, and none is ever dropped.
 
@@ -158,7 +160,8 @@ still add up to the price of its total. With `minimum 50`, 0.20 and 0.20 become 
 
 ## What's proved
 
-A workload that stops in the middle of a line is never read, and so never billed.
+A workload that stops in the middle of a line is never read, and so never billed. A run is refused
+for the clock before it begins just if some process's start, `work` and `sleep` pass the last cycle.
 
 The rest hold of every run that gets as far as a statement or invoices. They begin with the workload as
 it was parsed, and end before the numbers become text.

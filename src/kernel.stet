@@ -133,6 +133,10 @@ fn run_to_end(workload: Workload, take periods: Periods?) -> Ledger {
     (fails ClockOverflow(_)) and boot never called
   }
 
+  if not workload.processes.all(process => fits_on_clock(workload, process)) {
+    fail ClockOverflow {}
+  }
+
   var kernel = boot(workload, periods)
   while kernel.advance() {
     // The claims rest on these, which holds.stet, audit.stet and backlog.stet explain.
@@ -145,6 +149,18 @@ fn run_to_end(workload: Workload, take periods: Periods?) -> Ledger {
   if not kernel.is_drained() { panic("a run doesn't end while work is waiting") }
   proof settled_in_full(kernel)
   take kernel.ledger
+}
+
+// A process that doesn't fit could take billions of repeats to reach the clock's end.
+fn fits_on_clock(workload: Workload, process: Process) -> Bool {
+  claim result == (earliest_exit(workload, process) <= Int.max_value())
+
+  var round = i128(0)
+  for step in workload.scripts[process.script] {
+    if step is :work(cycles) | :sleep(cycles) { round += cycles }
+  }
+
+  round <= (Int.max_value() - process.start) / process.rounds
 }
 
 fn Kernel.is_drained(self) -> Bool {

@@ -60,6 +60,29 @@ test "a run that's too long for the clock is refused" {
   expect simulate_with("process job of ann\n {step} 9223372036854775807") fails ClockOverflow {}
 }
 
+test "a process's start, work and sleep may take it to the clock's last cycle, and no further" {
+  job = "repeat 7\nwork 1_317_624_576_693_539_000\nsleep 400"
+  bill = run(parse_lines("set switch 0\ntenant ann\nprocess job of ann at 7 {job}"))
+  expect bill.busy == 9_223_372_036_854_773_000 and bill.idle == 2807
+  expect run(
+    parse_lines("set switch 0\ntenant ann\nprocess job of ann at 8 {job}")
+  ) fails ClockOverflow {}
+}
+
+// Each of these would be far over its time limit, if it were run.
+test "any process that can't fit on the clock is refused at once" {
+  most = Int.max_value()
+  job = each(
+    "repeat {most}\nsleep 2",
+    "at 1 repeat {most}\nwork 1",
+    "at 2 repeat {most / 2}\nwork 1\nread\nsleep 1",
+    "at 1 repeat {most}\nwork {most}\nwork {most}\nsleep {most}",
+  )
+  expect simulate_with(
+    "process busy of bob repeat {most}\nwork 0\nprocess job of ann {job}"
+  ) fails ClockOverflow {}
+}
+
 const servers = """
   set message 2
   server db
