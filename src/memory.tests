@@ -25,3 +25,35 @@ test "bursts that are finished take no memory" {
 
   expect served_within(bytes_each, 4000, servers.join("")) == 50 * 4000 * 700
 }
+
+// How each server gets its burst.
+type Source = packets | sends | previous_server
+
+// A few requests may stay in each inbox to the end, so that it's never empty.
+test "memory follows the most that wait at once, wherever they've waited" (
+  source: Source,
+  size: u8,
+  staying: u8,
+) {
+  (servers, burst, stay) = (30, 1000 + 4 * Int(size), Int(staying) % 4)
+  var lines = "set quantum 1_000_000_000\n"
+  for n in 1..=servers {
+    lines.add("server s{n}\non stay\nsleep 1_000_000_000_000\non get\nwork 7\n")
+    if source is :previous_server and n > 1 { lines.add("send s{n - 1}.get\n") }
+    lines.add("port {n} of a to s{n}.get\nport {servers + n} of a to s{n}.stay\n")
+    start = n * 1_000_000_000
+    if source is :sends {
+      lines.add("process p{n} of a at {start} repeat {burst}\nsend s{n}.get\n")
+    } else if source is :packets or n == servers {
+      lines.add("packets {burst} to {n} at {start}\n")
+    }
+
+    // These come when the burst is in the inbox, or has been through it.
+    late = if source is :previous_server { 2 * servers * 1_000_000_000 } else { start + 1 }
+    if stay > 0 { lines.add("packets {stay} to {servers + n} at {late}\n") }
+  }
+
+  messages = if source is :previous_server { (servers - 1) * burst * 300 } else { 0 }
+  expect served_within(3 * bytes_each, burst + servers * stay + 1, lines)
+    == servers * burst * 7 + messages
+}
