@@ -20,6 +20,7 @@
 14. By any close, I've been invoiced no more than I would have been with no minimum.
 15. Another tenant's minimum never changes my amounts.
 16. I'm never billed from a workload that stops in the middle of a line.
+17. The memory for packets, requests and flushes follows the most that wait at once, however many have finished.
 
 ## Other rules
 - The machine has one processor.

@@ -14,7 +14,7 @@ spec fn Kernel.tracks_holds_but(self, in_hand: Int) -> Bool {
     and @keeps_daemons_apart()
     and spares_daemons(@workload, @timeline.events())
     and @ledger.holds.size()
-      == @threads[first].inbox.size + @threads[first + 1].inbox.size + in_hand
+      == @threads[first].inbox.items().size + @threads[first + 1].inbox.items().size + in_hand
     and @is_scheduled(@daemons[0])
     and @is_scheduled(@daemons[1])
 }
@@ -31,7 +31,9 @@ spec fn Kernel.has_threads_in_order(self) -> Bool {
 // The daemons get all of the held work, and no script, which could make one wait.
 spec fn Kernel.keeps_daemons_apart(self) -> Bool {
   every at, thread in @threads {
-    every message in thread.inbox { (message.tag is :hold(_)) == (at >= first_daemon(@workload)) }
+    every message in thread.inbox.items() {
+      (message.tag is :hold(_)) == (at >= first_daemon(@workload))
+    }
   }
 }
 

@@ -12,6 +12,7 @@ import ./ledger {
   ProcessId, Tag, is_charged_for, weight_of,
 }
 import ./periods { Periods }
+import ./queue { Queue }
 import ./split { Cycles, Weight }
 import ./statement { Statement }
 import ./timeline { Timeline }
@@ -49,8 +50,8 @@ type Job =
 
 data Thread {
   process: ProcessId,
-  inbox: Deque<Message> = Deque(),  // The first is the one that it's handling.
-  round: Int = 0,                   // How many times it has been through that message's script.
+  inbox: Queue<Message> = Queue.new(),  // The first is the one that it's handling.
+  round: Int = 0,                       // How many times it has been through that message's script.
   step: Size = 0,
   spent: Cycles = 0,            // On that step, so far.
   was_preempted: Bool = false,  // Whether the timer ended its latest turn.
@@ -232,7 +233,7 @@ fn Kernel.post(edit self, thread: ThreadId, take message: Message) {
   claim takes_on(old self, self, meter => in_message(@workload, message, meter))
 
   if @threads[thread].inbox.is_empty() { @ready.push_back(thread) }
-  @threads[thread].inbox.push_back(message)
+  @threads[thread].inbox.push(message)
 }
 
 fn Kernel.dispatch(edit self, thread: ThreadId) {
@@ -265,7 +266,7 @@ fn Kernel.dispatch(edit self, thread: ThreadId) {
 // the thread starts or resumes.
 fn Kernel.switch_tag(self, thread: ThreadId) -> Tag {
   if @threads[thread].was_preempted { return @overhead_tag(:switch) }
-  match @threads[thread].inbox[0].tag {
+  match @threads[thread].inbox.first().tag {
     :charge(container, _) => :charge(container, :switch)
     :hold(hold) => :hold(hold)
   }
@@ -302,7 +303,7 @@ inline fn Kernel.work(edit self, thread: ThreadId, cycles: Cycles) {
   claim if succeeds { keeps_count(old self, self) }
   claim if succeeds { keeps_books(old self, self) }
 
-  @spend(@threads[thread].inbox[0].tag, cycles)
+  @spend(@threads[thread].inbox.first().tag, cycles)
   @threads[thread].spent += cycles
   @turn_left -= min(cycles, @turn_left)
 }
@@ -330,7 +331,7 @@ fn Kernel.overhead_tag(self, kind: Overhead) -> Tag { :charge(@overhead[Int(kind
 
 // Returns none once a thread is past its script's last step, or if its job has no script.
 fn Kernel.next_step(self, thread: ThreadId) -> Step? {
-  match @threads[thread].inbox[0].job {
+  match @threads[thread].inbox.first().job {
     :program(script, _) | :request(script, _) =>
       @workload.scripts[script].get(@threads[thread].step)
     :identify(_) | :flush(_, _) => none
@@ -338,7 +339,7 @@ fn Kernel.next_step(self, thread: ThreadId) -> Step? {
 }
 
 fn Kernel.step_cost(self, thread: ThreadId) -> Cycles {
-  step = @next_step(thread) else return @cost_to_finish(@threads[thread].inbox[0].job)
+  step = @next_step(thread) else return @cost_to_finish(@threads[thread].inbox.first().job)
   match step {
     :work(cycles) => cycles
     :sleep(_) | :read_page | :write_pages(_) => 0
@@ -399,7 +400,7 @@ fn Kernel.schedule(edit self, time: Cycles, take event: Event) {
 
 // The container that a thread's script is running for. In a server, it came with the request.
 fn Kernel.requester(self, thread: ThreadId) -> ContainerId {
-  container_in(@threads[thread].inbox[0].tag)
+  container_in(@threads[thread].inbox.first().tag)
 }
 
 fn container_in(tag: Tag) -> ContainerId {
@@ -428,7 +429,7 @@ fn Kernel.move_on(edit self, id: ThreadId) {
   edit thread = @threads[id]
   thread.step += 1
   thread.spent = 0
-  :program(script, rounds) = thread.inbox[0].job else return
+  :program(script, rounds) = thread.inbox.first().job else return
   if thread.step == @workload.scripts[script].size and thread.round + 1 < rounds {
     thread.round += 1
     thread.step = 0
@@ -466,7 +467,7 @@ fn Kernel.take_message(edit self, id: ThreadId) -> Message {
   })
 
   edit thread = @threads[id]
-  message = thread.inbox.pop_front() else panic("a running thread has a message")
+  message = thread.inbox.pop() else panic("a running thread has a message")
   (thread.round, thread.step, thread.spent) = (0, 0, 0)
   if thread.inbox.is_empty() { @running = none }
   message

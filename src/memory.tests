@@ -1,8 +1,7 @@
-// Runs floods in a limited amount of memory. A run that asks for more is stopped, and its test
-// fails.
+// Runs floods in a limited amount of memory. A run that asks for more fails its test.
 import tasks
-import ./parser { parse }
 import ./kernel
+import ./parser { parse }
 
 const fixed_bytes = 400_000  // For the kernel, its threads and the statement.
 
