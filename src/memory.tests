@@ -56,3 +56,9 @@ test "memory follows the most that wait at once, wherever they've waited" (
   expect served_within(3 * bytes_each, burst + servers * stay + 1, lines)
     == servers * burst * 7 + messages
 }
+
+// The ticket's flood is 128 times this, and so is as far past a power of two.
+test "a flood that waits for the driver and then for its server keeps to the promise" {
+  lines = "server s\non get\nwork 9_000\nport 80 of a to s.get\npackets 78_125 to 80 every 2000\n"
+  expect served_within(bytes_each, 78_125, lines) == 78_125 * 9000
+}
