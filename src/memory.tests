@@ -3,10 +3,13 @@ import tasks
 import ./kernel
 import ./parser { parse }
 
-const fixed_bytes = 400_000  // For the kernel, its threads and the statement.
+const fixed_bytes = 100_000  // For the kernel, its threads and the statement.
 
 // README.md's 1.3 GB at the limit of 10,000,000.
 const bytes_each = 130
+
+// Its 2 GB for flushes, and the room that the timeline has been given but hasn't touched.
+const bytes_each_flush = 260
 
 // Returns the tenant's cycles in servers. The run is refused if more than `most` ever wait at once.
 fn served_within(bytes: Int, most: Size, lines: Str) -> Int {
@@ -53,7 +56,7 @@ test "memory follows the most that wait at once, wherever they've waited" (
   }
 
   messages = if source is :previous_server { (servers - 1) * burst * 300 } else { 0 }
-  expect served_within(3 * bytes_each, burst + servers * stay + 1, lines)
+  expect served_within(bytes_each, burst + servers * stay + 1, lines)
     == servers * burst * 7 + messages
 }
 
@@ -61,4 +64,42 @@ test "memory follows the most that wait at once, wherever they've waited" (
 test "a flood that waits for the driver and then for its server keeps to the promise" {
   lines = "server s\non get\nwork 9_000\nport 80 of a to s.get\npackets 78_125 to 80 every 2000\n"
   expect served_within(bytes_each, 78_125, lines) == 78_125 * 9000
+}
+
+// A 512th of the real limit, which is as far past a power of two.
+const limit = 19_531
+
+type Flood = burst | stream | sends | flushes_on_disk | flushes_for_flusher
+
+// These come one after another, each close to the limit.
+type Floods = List<Flood> where 1 <= it.size <= 3
+
+test "any floods within the limit keep to the promise" (floods: Floods, under: u8) {
+  set_time_limit(60s)
+  count = limit - 10 * Int(under)
+  var lines = """
+    set flush 0
+    set flush_delay 0
+    set disk_delay 1_000_000_000_000
+    server s
+    on get
+    work 9_000
+    port 80 of a to s.get
+
+    """
+  for at, flood in floods {
+    start = at * 10_000_000_000_000
+    process = "process p{at} of a at {start} repeat {count}"
+    lines.add(match flood {
+      :burst => "packets {count} to 80 at {start}\n"
+      :stream => "packets {count} to 80 at {start} every 2000\n"
+      :sends => "{process}\nsend s.get\n"
+      :flushes_on_disk => "{process}\nwrite 1\n"
+      :flushes_for_flusher => "{process}\nwrite 10_000\n"
+    })
+  }
+
+  flushes = floods.count(flood => flood is :flushes_on_disk | :flushes_for_flusher)
+  expect served_within(if flushes > 0 { bytes_each_flush } else { bytes_each }, limit, lines)
+    == (floods.size - flushes) * count * 9000
 }
