@@ -260,6 +260,7 @@ examples test:
   isn't invoiced in a later period than its own.
 - That invoices are refused just for a missing price, too many rows or too large an amount, and that
   the run stops early for its rows.
+- That memory follows what's waiting, and keeps to the figures below.
 - That a valid workload runs to its end, without a panic, unless it passes one of the limits.
 
 That changing tags takes constant time is tested with 200,000 tags in the ledger, and by counting the
@@ -269,10 +270,14 @@ than with 10. That count needs valgrind, and is skipped without it.
 ## Time and memory
 
 It simulates about ten million calls to a server a second. A run's time grows with the number of
-steps and packets, counting each repeat, but a step can be as long as you like. Memory grows with the
-number of processes and with the packets, requests and flushes that are waiting. At the limit, they
-take from 150 MB, for one burst of stray packets, to about 1.3 GB. A flush also takes about 16
-bytes for each process or port that wrote to it.
+steps and packets, counting each repeat, but a step can be as long as you like.
+
+Memory grows with the size of the workload, and with the most packets, requests and flushes that wait
+at once, however many have finished. At the limit, packets and requests take from 200 MB, for one
+burst of stray packets, to about 1.1 GB, and less than 1.3 GB. Flushes take up to 1.7 GB, if all ten
+million are on the disk at once. On top of those figures, a flush takes 16 bytes for each further
+process or port that wrote to it, and a server that has had a queue takes up to 4 KB.
+[slow/memory.sh](slow/memory.sh) measures the resident memory of the worst floods that are known.
 
 A million rows of invoices take about 90 MB and a fifth of a second for one tenant, and 800 MB and
 two seconds for a million tenants. Idle periods cost nothing. Each close takes about a tenth of a

@@ -7,7 +7,7 @@ spec fn Kernel.is_within_limit(self) -> Bool {
 }
 
 spec fn Kernel.backlog(self) -> Int {
-  @network.ring.size
+  @network.ring.items().size
     + @threads.sum(thread => backlog_of_inbox(thread.inbox.items()))
     + backlog_of_events(@timeline.events())
     + @finished_on_disk.items().sum(cause => backlog_of_cause(cause))

@@ -88,10 +88,8 @@ fn Kernel.add_program(edit self, process: Process) {
   account = @account_of(process.tenant)
   tag = Tag.charge(@ledger.add_container(account), :own)
   thread = @add_thread(process.name, billed_to: account)
-  @schedule(process.start, :deliver(thread, Message {
-    tag,
-    job: :program(process.script, process.rounds),
-  }))
+  message = Message { tag, job: :program(process.script, process.rounds) }
+  @schedule(process.start, :deliver(thread, Box.of(message)))
 }
 
 fn Kernel.open_sockets(edit self) {

@@ -11,8 +11,8 @@ data Socket { container: ContainerId, request: Request }
 
 data Network {
   sockets: Map<PortNumber, Socket> = Map(),
-  ring: Deque<PortNumber> = Deque(),  // The packets that the driver hasn't looked at.
-  unreported: Size = 0,               // How many of those have come since the last interrupt.
+  ring: Queue<PortNumber> = Queue.new(),  // The packets that the driver hasn't looked at.
+  unreported: Size = 0,                   // How many of those have come since the last interrupt.
 }
 
 // The disk works on any number of requests at once, and each takes the same time.
@@ -29,7 +29,7 @@ fn Kernel.receive(edit self, traffic: Traffic) {
   }
 
   @admit()
-  @network.ring.push_back(traffic.port)
+  @network.ring.push(traffic.port)
   @network.unreported += 1
   if traffic.count > 1 {
     start = traffic.start.checked_add(traffic.gap) else fail ClockOverflow {}
@@ -47,7 +47,7 @@ fn Kernel.next_interrupt(edit self) -> Cause? {
     0
   })
 
-  if @finished_on_disk.pop_front() is some(cause) { return cause }
+  if @finished_on_disk.pop() is some(cause) { return cause }
   if @network.unreported == 0 { return none }
   :packets(replace(edit @network.unreported, 0))
 }
@@ -93,6 +93,7 @@ fn Kernel.identify(edit self, hold: HoldId, take cause: Cause) {
     }
     :packets(count) => {
       var owners = List<Contribution>()
+      owners.reserve_exact(count)
       for _ in 0..count {
         invariant @tracks_holds_but(1)
         invariant keeps_count(old self, self)
@@ -121,7 +122,7 @@ fn Kernel.route_packet(edit self) -> ContainerId {
   )
   claim @tracks_holds_but(1)
 
-  port = @network.ring.pop_front() else panic("a reported packet is in the ring")
+  port = @network.ring.pop() else panic("a reported packet is in the ring")
   socket = @network.sockets.get(port) else {
     @unfinished -= 1
     return @overhead[Int(Overhead.stray)]

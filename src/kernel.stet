@@ -58,7 +58,7 @@ data Thread {
 }
 
 type Event =
-  | deliver(ThreadId, Message)
+  | deliver(ThreadId, Box<Message>)  // It's boxed so that the other events are smaller.
   | wake(ThreadId)
   | disk_done(Cause)
   | packet(Traffic)  // the first of those that are left
@@ -77,8 +77,8 @@ type Kernel {
   running: ThreadId? = none,
   last_run: ThreadId? = none,
   turn_left: Cycles = 0,
-  turns_since_look: Size = 0,                // Preemptions since it last looked for quiet laps.
-  finished_on_disk: Deque<Cause> = Deque(),  // Each is waiting for its interrupt.
+  turns_since_look: Size = 0,                    // Preemptions since it last looked for quiet laps.
+  finished_on_disk: Queue<Cause> = Queue.new(),  // Each is waiting for its interrupt.
   network: Network = Network {},
   dirty: DirtyPages = DirtyPages {},
   unfinished: Size = 0,  // Packets, requests and flushes.
@@ -214,7 +214,7 @@ fn Kernel.handle(edit self, take event: Event) {
   match take event {
     :deliver(thread, message) => @post(thread, message)
     :wake(thread) => @ready.push_back(thread)
-    :disk_done(cause) => @finished_on_disk.push_back(cause)
+    :disk_done(cause) => @finished_on_disk.push(cause)
     :packet(traffic) => @receive(traffic)
     :flush_due => @start_flush()
   }
@@ -306,6 +306,12 @@ inline fn Kernel.work(edit self, thread: ThreadId, cycles: Cycles) {
   @spend(@threads[thread].inbox.first().tag, cycles)
   @threads[thread].spent += cycles
   @turn_left -= min(cycles, @turn_left)
+  prove every meter: Meter {
+    in_thread(@workload, @threads[thread], meter)
+        - in_thread(@workload, (old self).threads[thread], meter)
+      == progress(@workload, (old self).threads[thread], meter)
+        - progress(@workload, @threads[thread], meter)
+  }
 }
 
 fn Kernel.preempt(edit self, thread: ThreadId) {
@@ -470,5 +476,12 @@ fn Kernel.take_message(edit self, id: ThreadId) -> Message {
   message = thread.inbox.pop() else panic("a running thread has a message")
   (thread.round, thread.step, thread.spent) = (0, 0, 0)
   if thread.inbox.is_empty() { @running = none }
+  prove every meter: Meter { progress(@workload, @threads[id], meter) == 0 }
+  prove every meter: Meter {
+    in_thread(@workload, @threads[id], meter)
+      == in_thread(@workload, (old self).threads[id], meter)
+        - if message.tag is :hold(_) { in_message(@workload, message, meter) } else { 0 }
+  }
+
   message
 }

@@ -8,8 +8,8 @@ const fixed_bytes = 100_000  // For the kernel, its threads and the statement.
 // README.md's 1.3 GB at the limit of 10,000,000.
 const bytes_each = 130
 
-// Its 2 GB for flushes, and the room that the timeline has been given but hasn't touched.
-const bytes_each_flush = 260
+// Its 1.7 GB for flushes, and the room that its lists have been given but haven't touched.
+const bytes_each_flush = 240
 
 // Returns the tenant's cycles in servers. The run is refused if more than `most` ever wait at once.
 fn served_within(bytes: Int, most: Size, lines: Str) -> Int {

@@ -3,7 +3,13 @@ import ./split { Cycles }
 
 data Entry<T> { time: Cycles, order: Int, event: T }
 
-pub type Timeline<T> { entries: Heap<Entry<T>> = Heap(), added: Int = 0 }
+const room_kept = 1024  // A timeline that has had no more entries than this never gives room back.
+
+pub type Timeline<T> {
+  entries: Heap<Entry<T>> = Heap(),
+  added: Int = 0,
+  most: Size = 0,  // Entries, since it last gave room back.
+}
 
 // They're in no particular order here.
 pub spec fn Timeline.events(self) -> [T] { @entries.items().map(entry => entry.event) }
@@ -15,6 +21,7 @@ pub fn Timeline.add(edit self, time: Cycles, take event: T) {
 
   @entries.push(Entry { time, order: @added, event }, (a, b) => a.is_before(b))
   @added += 1
+  @most = max(@most, @entries.size)
 }
 
 pub fn Timeline.next_time(self) -> Cycles? { @entries.peek()?.time }
@@ -28,6 +35,11 @@ pub fn Timeline.pop_due(edit self, now: Cycles) -> T? {
 
   if try @next_time() > now { return none }
   entry = try @entries.pop((a, b) => a.is_before(b))
+  if @most > room_kept and @entries.size < @most / 4 {
+    @entries.shrink_to_fit()
+    @most = @entries.size
+  }
+
   take entry.event
 }
 
