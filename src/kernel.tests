@@ -391,3 +391,17 @@ test "idle periods take no time, and have no rows" {
   expect invoice(Workload { ..workload, max_rows: 8 }).list.map(each => Int(each.period))
     == [1_000_000_000_000_000_001, 2_000_000_000_000_000_002]
 }
+
+// These two would be far over their time limit, if each exit or packet took a lap of single turns.
+test "many jobs of different lengths get their statement promptly" {
+  jobs = List.filled_by(30_000, at => "process job{at} of ann\nwork {(at + 1) * 3_000_000}")
+  bill = simulate_with(jobs.join("\n"))
+  expect bill.account("ann").own == 30_000 * 30_001 / 2 * 3_000_000
+}
+
+test "many long jobs get their statement promptly, though packets keep coming" {
+  jobs = List.filled_by(5000, at => "process job{at} of ann\nwork 300_000_000_000")
+  bill = simulate_with("{jobs.join("\n")}\npackets 100_000 to 80 every 15_000_000_000")
+  expect bill.account("ann").own == 5000 * 300_000_000_000
+  expect bill.account("stray packets").total == 100_000 * (2000 + 10 + 800)
+}
