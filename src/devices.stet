@@ -17,7 +17,7 @@ data Network {
 
 // The disk works on any number of requests at once, and each takes the same time.
 fn Kernel.start_disk(edit self, take cause: Cause) {
-  @schedule(@ledger.after(@workload.get(:disk_delay)), :disk_done(cause))
+  @schedule(@after(@workload.get(:disk_delay)), :disk_done(cause))
 }
 
 // Packets keep to their own schedule, however late the kernel is in noticing them.
@@ -38,7 +38,7 @@ fn Kernel.receive(edit self, traffic: Traffic) {
 }
 
 // The disk comes first. One interrupt reports all the packets that are waiting.
-fn Kernel.next_interrupt(edit self) -> Cause? {
+inline fn Kernel.next_interrupt(edit self) -> Cause? {
   proved require @is_in_order()
   claim queues(old self, self, -Int(result is some(:batch_written(_))))
   claim hands_over(old self, self, meter => if result is some(cause) {
@@ -85,7 +85,7 @@ fn Kernel.identify(edit self, hold: HoldId, take cause: Cause) {
   match take cause {
     :page_read(reader, container) => {
       @ledger.settle(hold, :interrupt, [Contribution { container, weight: 1 }])
-      @ready.push_back(reader)
+      @ready.push_back(:thread(reader))
     }
     :batch_written(writers) => {
       @ledger.settle(hold, :interrupt, writers)

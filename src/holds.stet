@@ -55,5 +55,5 @@ spec fn Kernel.has_not_started(self) -> Bool {
 
 spec fn Kernel.is_scheduled(self, id: ThreadId) -> Bool {
   @threads.get(Int(id)) is some(thread)
-    and (thread.inbox.is_empty() or @running == id or @ready.items().has(id))
+    and (thread.inbox.is_empty() or @running == id or @ready.items().has(:thread(id)))
 }

@@ -1,11 +1,13 @@
 // A simulated kernel with one processor. Its threads take turns, and each works through an inbox of
 // messages. Every message has a billing tag, which the thread takes on while it handles it.
-part audit, backlog, boot, devices, holds, laps, writeback
+part audit, backlog, boot, devices, grouping, holds, laps, writeback
 
+import sorted { SortedMap }
 import ./demand {
   Meter, charges_what_is_caused, cycles_of, demand, divides_by_what_is_caused, earliest_exit,
   packet_demand, process_demand, script_demand, steps_demand, steps_of, traffic_demand,
 }
+import ./groups { Group, GroupId, Groups, Waiting }
 import ./invoices { Invoices, is_invoiced_in_full, is_priced_by, keeps_minimums, terms_in }
 import ./ledger {
   Account, AccountId, Batch, ClockOverflow, Container, ContainerId, Contribution, HoldId, Ledger,
@@ -32,7 +34,7 @@ pub data Flood { limit: Size }
 // The kernel's own threads.
 type Daemon = driver | flusher
 
-type ThreadId = index of Kernel.threads
+pub type ThreadId = index of Kernel.threads
 
 type Message { tag: Tag, job: Job }
   // A script runs for a known owner, and the kernel's own jobs run under a hold.
@@ -53,7 +55,8 @@ data Thread {
   inbox: Queue<Message> = Queue.new(),  // The first is the one that it's handling.
   round: Int = 0,                       // How many times it has been through that message's script.
   step: Size = 0,
-  spent: Cycles = 0,            // On that step, so far.
+  spent: Cycles = 0,  // On that step, so far.
+  stops: Size = 0,  // How often it has been preempted in that step, outside laps and groups.
   was_preempted: Bool = false,  // Whether the timer ended its latest turn.
 }
 
@@ -73,15 +76,22 @@ type Kernel {
   threads: List<Thread> = [],
   daemons: List<ThreadId> = [],
   servers: List<ThreadId> = [],
-  ready: Deque<ThreadId> = Deque(),
+  ready: Deque<Waiting> = Deque(),
   running: ThreadId? = none,
   last_run: ThreadId? = none,
   turn_left: Cycles = 0,
-  turns_since_look: Size = 0,                    // Preemptions since it last looked for quiet laps.
+  // Preemptions, and groups' turns, since it last looked for quiet laps.
+  turns_since_look: Size = 0,
   finished_on_disk: Queue<Cause> = Queue.new(),  // Each is waiting for its interrupt.
   network: Network = Network {},
   dirty: DirtyPages = DirtyPages {},
   unfinished: Size = 0,  // Packets, requests and flushes.
+
+  // These are explained in grouping.stet.
+  groups: Groups = Groups.new(),
+  grouped_servers: SortedMap<(Int, Int), GroupId> = SortedMap.new(),  // By requester and thread.
+  uncharged: Cycles = 0,  // The cycles of the groups' turns that the ledger doesn't have yet.
+  groups_deadline: Cycles = 0,  // The close, or the clock's end, that it needs them before.
 }
 
 pub fn run(workload: Workload) -> Statement {
@@ -168,7 +178,20 @@ fn Kernel.is_drained(self) -> Bool {
   @threads.all(thread => thread.inbox.is_empty())
     and @network.ring.is_empty()
     and @dirty.by_writer.is_empty()
+    and @uncharged == 0
 }
+
+fn Kernel.now(self) -> Cycles { @ledger.now + @uncharged }
+
+// Returns the time that's a number of cycles from now.
+fn Kernel.after(self, cycles: Cycles) -> Cycles {
+  @now().checked_add(cycles) else fail ClockOverflow {}
+}
+
+// It's negative if an event is overdue. With none to come, it's the time until the clock ends.
+fn Kernel.time_to_event(self) -> Int { (@timeline.next_time() else Int.max_value()) - @now() }
+
+fn Kernel.time_to_close(self) -> Int { @ledger.latest_close() - @now() }
 
 // Does the most urgent thing that there is to do. Returns false if there's none, now or later.
 fn Kernel.advance(edit self) -> Bool {
@@ -180,19 +203,23 @@ fn Kernel.advance(edit self) -> Bool {
     @ledger.holds.size() == 0 and @timeline.events().is_empty() and @finished_on_disk.is_empty()
   }
 
-  while @timeline.pop_due(@ledger.now) is some(event) {
+  while @timeline.pop_due(@now()) is some(event) {
     invariant @tracks_holds()
     invariant keeps_books(old self, self)
 
     @handle(event)
   }
 
+  if @uncharged > 0 and @is_deadline_near() { @catch_up_everyone() }
   if @next_interrupt() is some(cause) {
     @interrupt(cause)
   } else if @running is some(thread) {
     @run_thread(thread)
-  } else if @ready.pop_front() is some(thread) {
-    @dispatch(thread)
+  } else if @ready.pop_front() is some(next) {
+    match next {
+      :thread(thread) => @dispatch(thread)
+      :group(group) => @run_group(group)
+    }
   } else if @timeline.next_time() is some(time) {
     @ledger.idle_until(time)
   } else {
@@ -213,7 +240,7 @@ fn Kernel.handle(edit self, take event: Event) {
 
   match take event {
     :deliver(thread, message) => @post(thread, message)
-    :wake(thread) => @ready.push_back(thread)
+    :wake(thread) => @ready.push_back(:thread(thread))
     :disk_done(cause) => @finished_on_disk.push(cause)
     :packet(traffic) => @receive(traffic)
     :flush_due => @start_flush()
@@ -232,7 +259,7 @@ fn Kernel.post(edit self, thread: ThreadId, take message: Message) {
   claim queues(old self, self, backlog_of_job(message.job))
   claim takes_on(old self, self, meter => in_message(@workload, message, meter))
 
-  if @threads[thread].inbox.is_empty() { @ready.push_back(thread) }
+  if @threads[thread].inbox.is_empty() { @ready.push_back(:thread(thread)) }
   @threads[thread].inbox.push(message)
 }
 
@@ -284,14 +311,14 @@ fn Kernel.run_thread(edit self, thread: ThreadId) {
   var burst: Cycles = needed
   if not @ready.is_empty() {
     if @turn_left == 0 and needed > 0 {
-      @preempt(thread)
+      @preempt(thread, needed)
       return @run_quiet_laps()
     }
 
     burst = min(burst, @turn_left)
   }
 
-  if @timeline.next_time() is some(time) { burst = min(burst, time - @ledger.now) }
+  if @timeline.next_time() is some(time) { burst = min(burst, time - @now()) }
   @work(thread, burst)
   if burst == needed { @finish_step(thread) }
 }
@@ -314,11 +341,12 @@ inline fn Kernel.work(edit self, thread: ThreadId, cycles: Cycles) {
   }
 }
 
-fn Kernel.preempt(edit self, thread: ThreadId) {
+fn Kernel.preempt(edit self, thread: ThreadId, needed: Cycles) {
   @spend(@overhead_tag(:timer), @workload.get(:timer))
   @threads[thread].was_preempted = true
+  @threads[thread].stops += 1
   @running = none
-  @ready.push_back(thread)
+  @requeue(thread, needed)
 }
 
 // Spends cycles under a tag. The bill by process gives them to whichever thread is on the
@@ -336,7 +364,7 @@ inline fn Kernel.spend(edit self, tag: Tag, cycles: Cycles) {
 fn Kernel.overhead_tag(self, kind: Overhead) -> Tag { :charge(@overhead[Int(kind)], :own) }
 
 // Returns none once a thread is past its script's last step, or if its job has no script.
-fn Kernel.next_step(self, thread: ThreadId) -> Step? {
+inline fn Kernel.next_step(self, thread: ThreadId) -> Step? {
   match @threads[thread].inbox.first().job {
     :program(script, _) | :request(script, _) =>
       @workload.scripts[script].get(@threads[thread].step)
@@ -385,7 +413,7 @@ fn Kernel.carry_out(edit self, step: Step, thread: ThreadId, requester: Containe
   if step is :call(_) | :send(_) { @admit() }
   match step {
     :work(_) => {}
-    :sleep(cycles) => @schedule(@ledger.after(cycles), :wake(thread))
+    :sleep(cycles) => @schedule(@after(cycles), :wake(thread))
     :call(request) => @send(request, requester, caller: thread)
     :send(request) => @send(request, requester, caller: none)
     :read_page => @start_disk(:page_read(thread, requester))
@@ -435,6 +463,7 @@ fn Kernel.move_on(edit self, id: ThreadId) {
   edit thread = @threads[id]
   thread.step += 1
   thread.spent = 0
+  thread.stops = 0
   :program(script, rounds) = thread.inbox.first().job else return
   if thread.step == @workload.scripts[script].size and thread.round + 1 < rounds {
     thread.round += 1
@@ -451,10 +480,13 @@ fn Kernel.finish_job(edit self, id: ThreadId) {
 
   message = @take_message(id)
   match take message.job {
-    :program(_, _) => @ledger.note_exit(container_in(message.tag))
+    :program(_, _) => {
+      @catch_up_servers(container_in(message.tag))
+      @ledger.note_exit(container_in(message.tag))
+    }
     :request(_, caller) => {
       @unfinished -= 1
-      if caller is some(waiting) { @ready.push_back(waiting) }
+      if caller is some(waiting) { @ready.push_back(:thread(waiting)) }
     }
     :identify(cause) => @identify(hold_in(message.tag), cause)
     :flush(writers, _) => @finish_flush(hold_in(message.tag), writers)
@@ -474,7 +506,7 @@ fn Kernel.take_message(edit self, id: ThreadId) -> Message {
 
   edit thread = @threads[id]
   message = thread.inbox.pop() else panic("a running thread has a message")
-  (thread.round, thread.step, thread.spent) = (0, 0, 0)
+  (thread.round, thread.step, thread.spent, thread.stops) = (0, 0, 0, 0)
   if thread.inbox.is_empty() { @running = none }
   prove every meter: Meter { progress(@workload, @threads[id], meter) == 0 }
   prove every meter: Meter {

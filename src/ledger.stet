@@ -171,8 +171,15 @@ pub fn Ledger.set_process(edit self, process: ProcessId) {
 }
 
 // Returns the time that's a number of cycles from now.
-pub fn Ledger.after(self, cycles: Cycles) -> Cycles {
+fn Ledger.after(self, cycles: Cycles) -> Cycles {
   @now.checked_add(cycles) else fail ClockOverflow {}
+}
+
+// When the period of the latest busy cycle closes, or else when the clock ends.
+pub fn Ledger.latest_close(self) -> Cycles {
+  periods = @periods else return Int.max_value()
+  latest = periods.list.last() else return 0
+  latest.number.checked_mul(periods.length) else Int.max_value()
 }
 
 pub fn Ledger.idle_until(edit self, time: Cycles) {

@@ -512,6 +512,45 @@ test "two tenants that each compute for a month get their invoices promptly" wit
     """)
 }
 
+test "long jobs take turns among packets, requests, flushes and closes" with scenarios {
+  jobs = List.filled_by(8, at => {
+    n = at + 1
+    "process p{n} of {["a", "b"][n % 2]} at {n * 700_000}\nwork {n * 3_000_007}"
+  })
+
+  workload = """
+    period 40_000_000
+    price 1 per 10_000
+    tenant a
+    tenant b
+    server s
+      on get
+        work 250_000
+        write 2
+    port 80 of b to s.get
+    {jobs.join("\n")}
+    packets 9 to 80 at 50_000 every 11_000_003
+    packets 4 to 23 every 29_000_000
+    """
+  expect_invoices(workload, """
+    1,a,19900000,0,6000,0,0,19906000,0,19.90
+    1,b,17766900,1000000,12000,32900,89200,18901000,0,18.90
+    1,declared overhead,,,,,,751600,,
+    1,held at close,,,,,,0,,
+    1,busy cycles,,,,,,39558600,,
+    2,a,20778572,0,0,0,0,20778572,0,20.78
+    2,b,17333128,1000000,6000,30100,66900,18436128,0,18.43
+    2,declared overhead,,,,,,785300,,
+    2,held at close,,,,,,0,,
+    2,busy cycles,,,,,,40000000,,
+    3,a,19321568,0,0,0,0,19321568,0,19.32
+    3,b,12900084,250000,1500,12900,44600,13209084,0,13.21
+    3,declared overhead,,,,,,598300,,
+    3,held at close,,,,,,0,,
+    3,busy cycles,,,,,,33128952,,
+    """)
+}
+
 test "a run with no busy cycle has only the heading" with scenarios {
   with_tool(() => {
     expect run_command("--invoices", input: "tenant a\nprice 1 per 1\n")

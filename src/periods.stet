@@ -101,7 +101,7 @@ pub fn Periods.new(length: Count, max_rows: Size) -> Periods { Periods { length,
 fn Periods.number_at(self, time: Cycles) -> Count { time / @length + 1 }
 
 // How many cycles are left in that period.
-pub fn Periods.time_to_close(self, time: Cycles) -> Count { @length - time % @length }
+fn Periods.time_to_close(self, time: Cycles) -> Count { @length - time % @length }
 
 pub fn Periods.held(self) -> Cycles { @list.last()?.held else 0 }
 

@@ -29,10 +29,11 @@ pub data Plan {
   period: Int? = none,
   prices: Map<Text, Price> = Map(),  // By tenant. The general price is under "".
   minimums: Map<Text, Int> = Map(),  // The same.
-  text: Text = "",                   // The workload file that says all of this.
+  stretch: Int = 1,  // How many times the usual length its work, gaps and period may be.
+  text: Text = "",  // The workload file that says all of this.
 }
 
-pub const longest_time = 149  // No cost or time in a plan is more than this.
+pub const longest_time = 149  // No cost or time in a random_plan is more than this.
 
 // Each setting's name, and the least and the most that it's given.
 const setting_ranges: List<(Text, Int, Int)> = [
@@ -80,6 +81,24 @@ pub fn random_plan(seed: u32) -> Plan {
     }
   }
 
+  plan
+}
+
+// A few more processes, whose steps take many turns, with time between the things that happen. The
+// kernel charges most of these turns together.
+pub fn crowded_plan(seed: u32) -> Plan {
+  var rng = random.new(seed), plan = Plan { stretch: 12 }
+  for at in 0..setting_ranges.size { plan.add_setting(edit rng, at) }
+  for _ in 0..3 {
+    plan.add_tenant()
+    plan.add_server(edit rng)
+    plan.add_port(edit rng)
+  }
+
+  for _ in 0..3 + rng.below(6) { plan.add_process(edit rng) }
+  plan.add_packets(edit rng)
+  plan.add_period(edit rng)
+  plan.add_price(edit rng, "")
   plan
 }
 
@@ -145,7 +164,7 @@ fn Plan.add_port(edit self, edit rng: Rng) {
 
 fn Plan.add_packets(edit self, edit rng: Rng) {
   (count, port) = (1 + rng.below(4), 1 + rng.below(last_port))
-  (start, gap) = (rng.below(30), rng.below(12))
+  (start, gap) = (rng.below(30), rng.below(12 * @stretch * @stretch))
   @text.add("packets {count} to {port}")
   @add_options(edit rng, [("at", start, 0), ("every", gap, 0)])
   @packets.push(Packets { port, count, start, gap })
@@ -154,7 +173,7 @@ fn Plan.add_packets(edit self, edit rng: Rng) {
 // Short periods close in the middle of everything, and long ones hold many turns.
 fn Plan.add_period(edit self, edit rng: Rng) {
   if rng.below(10) == 0 { return }
-  cycles = 1 + rng.below(pick(edit rng, [3, 20, longest_time]))
+  cycles = 1 + rng.below(pick(edit rng, [3, 20, longest_time]) * @stretch * @stretch)
   @text.add("period {cycles}\n")
   @period = cycles
 }
@@ -187,7 +206,7 @@ fn Plan.add_options(edit self, edit rng: Rng, take options: List<(Text, Int, Int
 }
 
 fn Plan.add_steps(edit self, edit rng: Rng, requests: [Request]) -> List<Step> {
-  steps = List.filled_by(rng.below(5), _ => random_step(edit rng, requests))
+  steps = List.filled_by(rng.below(5), _ => random_step(edit rng, requests, @stretch))
   for step in steps {
     @text.add(match step {
       :work(cycles) => "work {cycles}\n"
@@ -202,9 +221,9 @@ fn Plan.add_steps(edit self, edit rng: Rng, requests: [Request]) -> List<Step> {
   steps
 }
 
-fn random_step(edit rng: Rng, requests: [Request]) -> Step {
+fn random_step(edit rng: Rng, requests: [Request], stretch: Int) -> Step {
   match rng.below(if requests.is_empty() { 4 } else { 6 }) {
-    0 => :work(rng.below(25))
+    0 => :work(rng.below(25 * stretch))
     1 => :sleep(rng.below(25))
     2 => :read_page
     3 => :write_pages(1 + rng.below(5))

@@ -7,7 +7,7 @@ import ./periods { TooManyRows }
 import ./plain_invoices { plain_invoices }
 import ./plain_kernel { Bills, Charges, journal_of, most_unfinished, run_plainly }
 import ./plain_statement { plain_statement }
-import ./plans { longest_time, random_plan }
+import ./plans { crowded_plan, longest_time, random_plan }
 import ./statement { Statement }
 import ./workload { Setting, TenantId, Workload }
 
@@ -53,6 +53,13 @@ fn rows_of(invoices: Invoices) -> List<Text> {
 test "every row of the invoices agrees with the plain kernel's" (seed: u32) {
   plan = random_plan(seed)
   expect rows_of(kernel.invoice(parse(plan.text))) == plain_invoices(plan, journal_of(plan))
+}
+
+test "both bills and the invoices agree with the plain kernel's for long steps too" (seed: u32) {
+  plan = crowded_plan(seed)
+  workload = parse(plan.text)
+  expect bills_in(kernel.run(workload)) == run_plainly(plan)
+  expect rows_of(kernel.invoice(workload)) == plain_invoices(plan, journal_of(plan))
 }
 
 fn without_minimums(workload: Workload) -> Workload {

@@ -15,9 +15,7 @@ fn Kernel.write(edit self, writer: ContainerId, pages: Count) {
     takes_on(old self, self, meter => in_step(@workload, :write_pages(pages), writer, meter))
   }
 
-  if @dirty.total == 0 {
-    @schedule(@ledger.after(@workload.get(:flush_delay)), :flush_due)
-  }
+  if @dirty.total == 0 { @schedule(@after(@workload.get(:flush_delay)), :flush_due) }
 
   @dirty.total = @dirty.total.checked_add(pages) else fail TooManyPages {}
   @dirty.by_writer[writer] = (@dirty.by_writer.get(writer) else 0) + pages
