@@ -9,6 +9,12 @@ const turns_worth_grouping = 4
 
 // Puts a thread that the timer has stopped at the back of the ready queue.
 fn Kernel.requeue(edit self, thread: ThreadId, needed: Cycles) {
+  claim every other: ThreadId {
+    if (old @ready).items().has(:thread(other)) { @ready.items().has(:thread(other)) }
+  }
+
+  claim if @message_of(thread)?.tag is some(:hold(_)) { @ready.items().has(:thread(thread)) }
+
   if not @is_worth_grouping(thread, needed) { return @ready.push_back(:thread(thread)) }
 
   single = @groups.single(thread, (needed - 1) / @workload.get(:quantum))
@@ -31,6 +37,11 @@ fn Kernel.is_worth_grouping(self, thread: ThreadId, needed: Cycles) -> Bool {
 
 // A group has come to the front. Each member takes a turn if all of those would be alike.
 fn Kernel.run_group(edit self, group: GroupId) {
+  proved require @is_in_order(), @tracks_holds(), @running is none
+  claim if succeeds { keeps_count(old self, self) }
+  claim if succeeds { keeps_books(old self, self) }
+  claim if succeeds { @tracks_holds() }
+
   Group { size, turns_left, .. } = @groups.at(group)
   is_alone = size == 1 and @ready.is_empty()  // Then the timer is off.
   time_left = min(@time_to_event(), @time_to_close())
@@ -50,6 +61,11 @@ fn Kernel.give_turns(edit self, group: GroupId, turns: Count) {
 
 // Puts a group's halves, or its one thread, at the front of the ready queue.
 fn Kernel.open_group(edit self, group: GroupId) {
+  proved require @is_in_order(), @tracks_holds()
+  claim if succeeds { keeps_count(old self, self) }
+  claim if succeeds { keeps_books(old self, self) }
+  claim if succeeds { @tracks_holds() }
+
   match @groups.at(group).shape {
     :pair(first, second) => {
       @ready.push_front(:group(second))
@@ -70,6 +86,11 @@ fn Kernel.open_group(edit self, group: GroupId) {
 
 // Tells the ledger of the turns that a thread has taken in groups.
 fn Kernel.catch_up(edit self, thread: ThreadId, turns: Int) {
+  proved require @is_in_order(), @tracks_holds()
+  claim if succeeds { keeps_count(old self, self) }
+  claim if succeeds { keeps_books(old self, self) }
+  claim if succeeds { @tracks_holds() }
+
   if turns == 0 { return }
   @uncharged -= Int(@turn_cycles() * turns)
   @charge_turns(thread, turns)
@@ -77,9 +98,16 @@ fn Kernel.catch_up(edit self, thread: ThreadId, turns: Int) {
 
 // The turns that servers have taken for a requester so far aren't after its exit.
 fn Kernel.catch_up_servers(edit self, requester: ContainerId) {
+  proved require @is_in_order(), @tracks_holds()
+  claim if succeeds { keeps_count(old self, self) }
+  claim if succeeds { keeps_books(old self, self) }
+  claim if succeeds { @tracks_holds() }
+
   if @grouped_servers.is_empty() { return }
   theirs = @grouped_servers.iter().at_least((Int(requester), 0)).less_than((Int(requester) + 1, 0))
   for single in theirs.map((_, single) => single) {
+    invariant @tracks_holds() and keeps_books(old self, self) and keeps_count(old self, self)
+
     if @groups.at(single).shape is :one(thread) { @catch_up(thread, @groups.collect_turns(single)) }
   }
 }
@@ -95,7 +123,16 @@ fn Kernel.is_deadline_near(self) -> Bool {
 }
 
 fn Kernel.catch_up_everyone(edit self) {
+  proved require @is_in_order(), @tracks_holds()
+  claim if succeeds { keeps_count(old self, self) }
+  claim if succeeds { keeps_books(old self, self) }
+  claim if succeeds { @tracks_holds() }
+
   if @now() >= @groups_deadline { panic("the ledger is never behind at a close") }
 
-  for (thread, turns) in @groups.collect_all_turns() { @catch_up(thread, turns) }
+  for (thread, turns) in @groups.collect_all_turns() {
+    invariant @tracks_holds() and keeps_books(old self, self) and keeps_count(old self, self)
+
+    @catch_up(thread, turns)
+  }
 }

@@ -342,6 +342,11 @@ inline fn Kernel.work(edit self, thread: ThreadId, cycles: Cycles) {
 }
 
 fn Kernel.preempt(edit self, thread: ThreadId, needed: Cycles) {
+  proved require @is_in_order(), @tracks_holds(), @running == thread
+  claim if succeeds { keeps_count(old self, self) }
+  claim if succeeds { keeps_books(old self, self) }
+  claim if succeeds { @tracks_holds() and @running is none }
+
   @spend(@overhead_tag(:timer), @workload.get(:timer))
   @threads[thread].was_preempted = true
   @threads[thread].stops += 1

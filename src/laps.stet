@@ -42,6 +42,11 @@ fn Kernel.run_quiet_laps(edit self) {
 
 // Charges for whole turns of a thread that's in the ready queue.
 fn Kernel.charge_turns(edit self, thread: ThreadId, turns: Count) {
+  proved require @is_in_order(), @tracks_holds()
+  claim if succeeds { keeps_count(old self, self) }
+  claim if succeeds { keeps_books(old self, self) }
+  claim if succeeds { @tracks_holds() }
+
   (running, turn_left) = (@running, @turn_left)
 
   // The timer ends each of these turns, so only the first switch can be a tenant's.
