@@ -29,8 +29,8 @@ pub data Plan {
   period: Int? = none,
   prices: Map<Text, Price> = Map(),  // By tenant. The general price is under "".
   minimums: Map<Text, Int> = Map(),  // The same.
-  stretch: Int = 1,  // How many times the usual length its work, gaps and period may be.
-  text: Text = "",  // The workload file that says all of this.
+  stretch: Int = 1,                  // Makes work, interrupts, flushes, gaps and the period longer.
+  text: Text = "",                   // The workload file that says all of this.
 }
 
 pub const longest_time = 149  // No cost or time in a random_plan is more than this.
@@ -119,7 +119,8 @@ fn pick<T: Copy>(edit rng: Rng, choices: [T]) -> T { choices[rng.below(choices.s
 
 fn Plan.add_setting(edit self, edit rng: Rng, at: Size) {
   (name, least, most) = setting_ranges[at]
-  @settings[name] = least + rng.below(most - least + 1)
+  stretch = if ["interrupt", "identify", "flush"].has(name) { @stretch } else { 1 }
+  @settings[name] = least + rng.below(most * stretch - least + 1)
   @text.add("set {name} {@settings[name]}\n")
 }
 
