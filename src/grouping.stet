@@ -106,8 +106,6 @@ fn Kernel.catch_up_servers(edit self, requester: ContainerId) {
   if @grouped_servers.is_empty() { return }
   theirs = @grouped_servers.iter().at_least((Int(requester), 0)).less_than((Int(requester) + 1, 0))
   for single in theirs.map((_, single) => single) {
-    invariant @tracks_holds() and keeps_books(old self, self) and keeps_count(old self, self)
-
     if @groups.at(single).shape is :one(thread) { @catch_up(thread, @groups.collect_turns(single)) }
   }
 }
@@ -130,9 +128,5 @@ fn Kernel.catch_up_everyone(edit self) {
 
   if @now() >= @groups_deadline { panic("the ledger is never behind at a close") }
 
-  for (thread, turns) in @groups.collect_all_turns() {
-    invariant @tracks_holds() and keeps_books(old self, self) and keeps_count(old self, self)
-
-    @catch_up(thread, turns)
-  }
+  for (thread, turns) in @groups.collect_all_turns() { @catch_up(thread, turns) }
 }

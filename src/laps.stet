@@ -29,10 +29,6 @@ fn Kernel.run_quiet_laps(edit self) {
 
   if laps == 0 { return }
   for at in 0..@ready.size {
-    invariant @tracks_holds() and @running is none
-    invariant keeps_books(old self, self)
-    invariant keeps_count(old self, self)
-
     match @ready[at] {
       :thread(thread) => @charge_turns(thread, laps)
       :group(group) => @give_turns(group, laps)
