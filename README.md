@@ -166,8 +166,10 @@ for the clock before it begins just if some process's start, `work` and `sleep` 
 The rest hold of every run that gets as far as a statement or invoices. They begin with the workload as
 it was parsed, and end before the numbers become text.
 
-When threads take many identical turns, the kernel charges those turns together. For those turns,
-it's only tested who pays for the switches, and that each cycle is in the right period.
+When threads take many identical turns, the kernel charges those turns together, and may do that
+later, so that the ledger's clock is behind for a while. For those turns, it's only tested who pays
+for the switches. What's proved about periods goes by the ledger's clock, and it's only tested that
+this puts each cycle in the right one.
 
 The kernel, against what [src/demand.stet](src/demand.stet) works out from the workload alone:
 
@@ -190,7 +192,7 @@ The limit on floods:
 - After each thing that the kernel does, its count of what's unfinished is exactly the packets,
   requests and flushes in its queues and on the disk, and is within the limit.
 
-The ledger, which is the only code that can move the clock. It keeps a batch's cycles in a *hold*,
+The ledger, whose clock no other code can move. It keeps a batch's cycles in a *hold*,
 and then *settles* the hold by dividing them among the contributors:
 
 - Every busy cycle is in exactly one account or hold, and on the bill of the process that the kernel
@@ -231,7 +233,7 @@ The invoices, for periods of any length. Finding each tenant's price and minimum
 
 That no process, request, packet or dirty page is still waiting when the run ends. If one were, the
 command would panic and print no statement. The kernel's first two rules rely on this check, with or
-without `--invoices`.
+without `--invoices`. It also checks that no turn is left uncharged then.
 
 ## What's only tested
 
@@ -255,11 +257,13 @@ examples test:
   as declared.
 - That a workload has the same rows and cycles without its minimums, and that changing one tenant's
   leaves the others' amounts as they were.
-- That identical turns, which are charged together and out of order, never cross a close.
+- That identical turns, which are charged together and out of order, are all charged before the next
+  close, and before their requester exits.
 - Each period's overhead and busy cycles, which rows are printed and in what order, and that a batch
   isn't invoiced in a later period than its own.
 - That invoices are refused just for a missing price, too many rows or too large an amount, and that
   the run stops early for its rows.
+- That the time for many long jobs grows about as their number does.
 - That memory follows what's waiting, and keeps to the figures below.
 - That a valid workload runs to its end, without a panic, unless it passes one of the limits.
 
@@ -270,7 +274,9 @@ than with 10. That count needs valgrind, and is skipped without it.
 ## Time and memory
 
 It simulates about ten million calls to a server a second. A run's time grows with the number of
-steps and packets, counting each repeat, but a step can be as long as you like.
+steps and packets, counting each repeat, but a step can be as long as you like, however many are
+under way. 100,000 jobs of different lengths take a fifth of a second, and a month of work by 1,000
+processes, with a packet a second, takes three seconds.
 
 Memory grows with the size of the workload, and with the most packets, requests and flushes that wait
 at once, however many have finished. At the limit, packets and requests take from 200 MB, for one
@@ -282,4 +288,4 @@ process or port that wrote to it, and a server that has had a queue takes up to 
 A million rows of invoices take about 90 MB and a fifth of a second for one tenant, and 800 MB and
 two seconds for a million tenants. Idle periods cost nothing. Each close takes about a tenth of a
 microsecond for each thread that's taking turns then. So 1,000 processes that all compute through a
-year of hourly periods take a second, and through 250,000 periods, half a minute.
+year of hourly periods take under a second, and through 250,000 periods, up to half a minute.

@@ -49,7 +49,7 @@ minimum; malformed minimums; the clock's last cycle; both sides of the limits on
 file that's doubled, cut short, linked or in UTF-16; the program's own output as input; lost output;
 many long jobs at once; and three planted mistakes. No run panicked, and none differed from the model.
 
-### Bug, not yet fixed
+### Bug, since fixed
 
 1. **Many processes with long work take minutes.** README.md says that a run's time grows with its
    steps and packets, "but a step can be as long as you like". So each of these should take seconds
@@ -113,7 +113,7 @@ workloads was compared with five variants of itself: work cut into steps of at m
 declared in reverse. No wrong bill was found. The last review's bug is still there: its first 20,000
 jobs took 14 s.
 
-### Bugs, not yet fixed
+### Bugs, since fixed
 
 README.md says that memory grows with the processes and with what's waiting, and that at the limit of
 10,000,000, what's waiting takes up to "about 1.3 GB". Both of these break that.
