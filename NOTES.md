@@ -1,7 +1,7 @@
 # Notes
 
 ## Open questions
-- **Should a tenant's last row be invoiced, even if it owes less than its minimum?** Today it is. The ticket for minimums puts a small amount off to the next row, but there's none, and dropping the amount would break rule 10. So a tenant can get one invoice under its minimum in each run. To write that amount off, or carry it to another run, rule 10 has to change.
+None.
 
 ## Rules that must always hold
 1. Tenant charges plus declared overhead equal the machine's busy cycles exactly.

@@ -157,6 +157,7 @@ that none covers has nothing put off.
 
 A tenant's last row has all that it owes, even if that's less than its minimum, so that its amounts
 still add up to the price of its total. With `minimum 50`, 0.20 and 0.20 become 0.00 and 0.40.
+A minimum therefore does nothing without a `period`, since each tenant's one row is then its last.
 
 ## What's proved
 
