@@ -164,8 +164,8 @@ A minimum therefore does nothing without a `period`, since each tenant's one row
 A workload that stops in the middle of a line is never read, and so never billed. A run is refused
 for the clock before it begins just if some process's start, `work` and `sleep` pass the last cycle.
 
-The rest hold of every run that gets as far as a statement or invoices. They begin with the workload as
-it was parsed, and end before the numbers become text.
+The rest hold of every run that gets as far as a statement or invoices. They begin with the workload
+as it was parsed, and end before the numbers become text.
 
 When threads take many identical turns, the kernel charges those turns together, and may do that
 later, so that the ledger's clock is behind for a while. For those turns, it's only tested who pays
