@@ -1,20 +1,20 @@
-import ./parser { parse }
+import ./lines { parse_lines }
 import ./periods { Periods }
 
 test "a tenant's own price overrides the general one, wherever that's given" {
-  workload = parse("tenant a\ntenant b\nprice 0 per 3 for b\nprice 1 per 2\ntenant c\n")
+  workload = parse_lines("tenant a\ntenant b\nprice 0 per 3 for b\nprice 1 per 2\ntenant c")
   expect terms_in(workload).map(terms => Int(terms.price.per)) == [2, 3, 2]
 }
 
 test "a tenant's own minimum overrides the general one, even if it's lower" {
-  own = "price 1 per 1\ntenant a\ntenant b\ntenant c\nminimum 0 for b\nminimum 30 for c\n"
-  expect terms_in(parse(own)).map(terms => Int(terms.minimum)) == [0, 0, 30]
-  expect terms_in(parse("{own}minimum 20\ntenant d\n")).map(terms => Int(terms.minimum))
+  own = "price 1 per 1\ntenant a\ntenant b\ntenant c\nminimum 0 for b\nminimum 30 for c"
+  expect terms_in(parse_lines(own)).map(terms => Int(terms.minimum)) == [0, 0, 30]
+  expect terms_in(parse_lines("{own}\nminimum 20\ntenant d")).map(terms => Int(terms.minimum))
     == [20, 0, 30, 20]
 }
 
 test "the first tenant with no price is named" {
-  expect terms_in(parse("tenant a\ntenant b\ntenant c\nprice 1 per 2 for a\n")) fails NoPrice {
+  expect terms_in(parse_lines("tenant a\ntenant b\ntenant c\nprice 1 per 2 for a")) fails NoPrice {
     tenant: "b",
   }
 }

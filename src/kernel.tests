@@ -1,12 +1,10 @@
 import ./ledger { Account, ClockOverflow }
-import ./parser { parse }
+import ./lines { parse_lines }
 import ./periods { TooManyRows }
-
-fn parse_lines(lines: Str) -> Workload { parse("{lines}\n") }
 
 // Runs a workload of the tenants ann and bob, in which a context switch costs 10 cycles.
 fn simulate_with(lines: Str) -> Statement {
-  run(parse("set switch 10\ntenant ann\ntenant bob\n{lines}\n"))
+  run(parse_lines("set switch 10\ntenant ann\ntenant bob\n{lines}"))
 }
 
 fn Statement.account(self, name: Str) -> Account {
@@ -317,7 +315,7 @@ test "a flush can't take the clock past its end" {
 
 // The lowest limit on what's unfinished that lets a workload run.
 fn limit_needed(lines: Str) -> Int {
-  var workload = parse("tenant ann\ntenant bob\n{lines}\n")
+  var workload = parse_lines("tenant ann\ntenant bob\n{lines}")
   for limit in 0..=1000 {
     workload.max_unfinished = limit
     _ = run(workload) catch Flood(_) { continue }
@@ -374,7 +372,7 @@ test "a run stops at the row that's one too many, in the middle of a period" {
 
 test "many long steps are refused for their rows before they're run through" {
   jobs = List.filled_by(2000, at => "process job{at} of ann\nwork 1_000_000_000_000_000")
-  workload = parse("period 1_000_000_000\nprice 1 per 1\ntenant ann\n{jobs.join("\n")}\n")
+  workload = parse_lines("period 1_000_000_000\nprice 1 per 1\ntenant ann\n{jobs.join("\n")}")
   expect invoice(workload) fails TooManyRows { limit: 1_000_000 }
 }
 

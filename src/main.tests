@@ -1,47 +1,84 @@
 // These tests run the real main on a simulated machine.
 import server/scenarios { CommandResult, run_command, start_command }
 
-const small = "set switch 5\ntenant ann\nprocess job of ann at 20\n  work 95\n"
+const small = "set switch 5\ntenant ann\nprocess job of ann at 20\n  work 95"
 
 fn with_tool(scene: fn()) {
-  scenarios.run(main, autostart: false, files: [("in", small)], scene)
+  scenarios.run(main, autostart: false, files: [("in", "{small}\n")], scene)
 }
+
+// Gives the tool a workload on standard input, with its last line ended.
+fn run_lines(options: Str, lines: Str) -> CommandResult { run_command(options, input: "{lines}\n") }
+
+fn refused(message: Str) -> CommandResult {
+  CommandResult { exit_code: 1, stderr: "whocaused: {message}\n" }
+}
+
+fn expect_refusal(options: Str, lines: Str, message: Str) {
+  with_tool(() => { expect run_lines(options, lines) == refused(message) })
+}
+
+fn expect_statement(lines: Str, statement: Str) {
+  with_tool(() => {
+    expect run_lines("", lines) == CommandResult { exit_code: 0, stdout: "{statement}\n" }
+  })
+}
+
+const heading =
+  "period,payer,own work,in servers,switches,interrupts,flushes,total,after exit,amount"
+
+fn expect_invoices(lines: Str, rows: Str) {
+  with_tool(() => {
+    expect run_lines("--invoices", lines)
+      == CommandResult { exit_code: 0, stdout: "{heading}\n{rows}\n" }
+  })
+}
+
+const no_tenant = "the workload declares no tenant"
+const past_the_clock = "the workload runs past cycle 9223372036854775807, where the clock ends"
 
 test "prints the statement for a file or for standard input" with scenarios {
   with_tool(() => {
     outcome = run_command("in")
     expect outcome.exit_code == 0 and outcome.stderr == ""
     expect outcome.stdout.contains("\nThe machine was busy for 100 cycles, and idle for 20.\n")
-    expect run_command("", input: small) == outcome
-    expect run_command("-", input: small) == outcome
+    expect run_lines("", small) == outcome
+    expect run_lines("-", small) == outcome
   })
 }
 
-test "each failure has its message and exit code, and prints no statement" with scenarios {
+test "a file that's missing ends the tool with 2" with scenarios {
   with_tool(() => {
-    expect run_command("", input: "tenant a\nwrok 5\n")
-      == CommandResult { exit_code: 1, stderr: "whocaused: line 2: unknown keyword 'wrok'\n" }
-    expect run_command("", input: "{small}work 9223372036854775807\n") == CommandResult {
-      exit_code: 1,
-      stderr: "whocaused: the workload runs past cycle 9223372036854775807, where the clock ends\n",
-    }
-
-    expect run_command("", input: "{small}write 9223372036854775807\nwrite 1\n") == CommandResult {
-      exit_code: 1,
-      stderr: "whocaused: a flush would have more than 9223372036854775807 pages\n",
-    }
-
     expect run_command("x")
       == CommandResult { exit_code: 2, stderr: "whocaused: \"x\": no such file or folder\n" }
-    expect run_command("--help").stdout.contains("usage")
   })
+}
+
+test "--help prints the usage" with scenarios {
+  with_tool(() => { expect run_command("--help").stdout.contains("usage") })
+}
+
+test "a mistake is refused with its line's number" with scenarios {
+  expect_refusal("", "tenant a\nwrok 5", "line 2: unknown keyword 'wrok'")
+}
+
+test "a run that overflows the clock gets no statement" with scenarios {
+  expect_refusal("", "{small}\nwork 9223372036854775807", past_the_clock)
+}
+
+test "a flush with too many pages is refused" with scenarios {
+  expect_refusal(
+    "",
+    "{small}\nwrite 9223372036854775807\nwrite 1",
+    "a flush would have more than 9223372036854775807 pages",
+  )
 }
 
 test "a workload that's cut off in its last line is refused" with scenarios {
-  expect_no_invoices(
-    "price 1 per 100\ntenant a\nprocess p of a\nwork 10_00",
-    "line 4: the line has no ending, so the workload may have been cut short",
-  )
+  with_tool(() => {
+    expect run_command("--invoices", input: "price 1 per 100\ntenant a\nprocess p of a\nwork 10_00")
+      == refused("line 4: the line has no ending, so the workload may have been cut short")
+  })
 }
 
 test "a carriage return ends the last line too" with scenarios {
@@ -51,12 +88,8 @@ test "a carriage return ends the last line too" with scenarios {
   })
 }
 
-const no_tenant = "whocaused: the workload declares no tenant\n"
-
 test "empty input is refused" with scenarios {
-  with_tool(() => {
-    expect run_command("", input: "") == CommandResult { exit_code: 1, stderr: no_tenant }
-  })
+  with_tool(() => { expect run_command("", input: "") == refused(no_tenant) })
 }
 
 test "a valid workload gets a statement just if it declares a tenant" with scenarios {
@@ -68,7 +101,7 @@ test "a valid workload gets a statement just if it declares a tenant" with scena
     each("", "packets 3 to 23\n"),
   ].join("")
   with_tool(() => {
-    expect run_command("", input: rest) == CommandResult { exit_code: 1, stderr: no_tenant }
+    expect run_command("", input: rest) == refused(no_tenant)
     expect run_command("", input: "{rest}oops\n").stderr.ends_with("unknown keyword 'oops'\n")
 
     // A tenant with no work gets its zeros.
@@ -83,13 +116,6 @@ test "a reader that goes away ends the tool with 141" with scenarios {
     process = start_command("in")
     process.close_output()
     expect process.wait_for_exit(1m) == 141
-  })
-}
-
-fn expect_statement(workload: Str, statement: Str) {
-  with_tool(() => {
-    expect run_command("", input: "{workload}\n")
-      == CommandResult { exit_code: 0, stdout: "{statement}\n" }
   })
 }
 
@@ -311,16 +337,6 @@ test "a stray packet takes its share of the switch to the driver" with scenarios
     The machine was busy for 14,200 cycles, and idle for 200,000.
     The bill by process leaves 100.0% of the busy cycles billed to nobody.
     """)
-}
-
-const heading =
-  "period,payer,own work,in servers,switches,interrupts,flushes,total,after exit,amount"
-
-fn expect_invoices(workload: Str, rows: Str) {
-  with_tool(() => {
-    expect run_command("--invoices", input: "{workload}\n")
-      == CommandResult { exit_code: 0, stdout: "{heading}\n{rows}\n" }
-  })
 }
 
 test "a step or a switch that crosses a close is divided there" with scenarios {
@@ -553,59 +569,45 @@ test "long jobs take turns among packets, requests, flushes and closes" with sce
 
 test "a run with no busy cycle has only the heading" with scenarios {
   with_tool(() => {
-    expect run_command("--invoices", input: "tenant a\nprice 1 per 1\n")
+    expect run_lines("--invoices", "tenant a\nprice 1 per 1")
       == CommandResult { exit_code: 0, stdout: "{heading}\n" }
   })
 }
 
-fn expect_no_invoices(workload: Str, message: Str) {
-  with_tool(() => {
-    expect run_command("--invoices", input: workload)
-      == CommandResult { exit_code: 1, stderr: "whocaused: {message}\n" }
-  })
-}
-
 test "a missing price is reported after a mistake or no tenant, and before the run" with scenarios {
-  unpriced = "tenant a\ntenant quiet\nprice 5 per 1_000 for a\nprocess p of a\n  work 10\n"
+  unpriced = "tenant a\ntenant quiet\nprice 5 per 1_000 for a\nprocess p of a\n  work 10"
   (workload, message) = each(
     (unpriced, "tenant 'quiet' has no price"),
-    ("{unpriced}work {Int.max_value()}\n", "tenant 'quiet' has no price"),
-    ("{unpriced}oops\n", "line 6: unknown keyword 'oops'"),
-    ("period 5\n", "the workload declares no tenant"),
+    ("{unpriced}\nwork {Int.max_value()}", "tenant 'quiet' has no price"),
+    ("{unpriced}\noops", "line 6: unknown keyword 'oops'"),
+    ("period 5", no_tenant),
   )
-  expect_no_invoices(workload, message)
+  expect_refusal("--invoices", workload, message)
 }
 
 test "too large an amount stops the invoices, and not the statement" with scenarios {
   workload = "period 1\nprice {Int.max_value() / 99} per 1\n{small}"
-  expect_no_invoices(
+  expect_refusal(
+    "--invoices",
     workload,
     "the amounts for tenant 'ann' would add up to more than 9223372036854775807 cents",
   )
-  with_tool(() => { expect run_command("", input: workload) == run_command("in") })
+  with_tool(() => { expect run_lines("", workload) == run_command("in") })
 }
 
 test "a run that overflows the clock gets no invoices" with scenarios {
-  expect_no_invoices(
-    "period 10\nprice 1 per 1\n{small}sleep {Int.max_value()}\n",
-    "the workload runs past cycle 9223372036854775807, where the clock ends",
-  )
+  workload = "period 10\nprice 1 per 1\n{small}\nsleep {Int.max_value()}"
+  expect_refusal("--invoices", workload, past_the_clock)
 }
 
 test "a process that can't fit on the clock is refused at once" with scenarios {
-  with_tool(() => {
-    expect run_command("", input: "tenant a\nprocess p of a repeat {Int.max_value()}\nwork 2\n")
-      == CommandResult {
-        exit_code: 1,
-        stderr: "whocaused: the workload runs past cycle 9223372036854775807, where the clock ends\n",
-      }
-  })
+  expect_refusal("", "tenant a\nprocess p of a repeat {Int.max_value()}\nwork 2", past_the_clock)
 }
 
 test "a long step in short periods is refused for its rows, but gets a statement" with scenarios {
-  workload = "period 1\nprice 1 per 1\ntenant a\nprocess p of a\n  work 1_000_000_000_000_000\n"
-  expect_no_invoices(workload, "the invoices would have more than 1,000,000 rows")
-  with_tool(() => { expect run_command("", input: workload).exit_code == 0 })
+  workload = "period 1\nprice 1 per 1\ntenant a\nprocess p of a\n  work 1_000_000_000_000_000"
+  expect_refusal("--invoices", workload, "the invoices would have more than 1,000,000 rows")
+  with_tool(() => { expect run_lines("", workload).exit_code == 0 })
 }
 
 test "small amounts are put off until they reach the minimum" with scenarios {
@@ -869,17 +871,10 @@ test "a tenant's last row has all that it owes, though the run goes on" with sce
 test "a mistake in a minimum is refused, with or without invoices" with scenarios {
   (workload, message) = each(
     (
-      "tenant a\nprice 1 per 1\nminimum 50\nminimum 10 for a\nminimum 10 for a\n",
+      "tenant a\nprice 1 per 1\nminimum 50\nminimum 10 for a\nminimum 10 for a",
       "line 5: the minimum for 'a' is already set",
     ),
-    (
-      "tenant a\nminimum 50\nminimum 10 for b\ntenant b\n",
-      "line 3: no tenant 'b' is declared above",
-    ),
+    ("tenant a\nminimum 50\nminimum 10 for b\ntenant b", "line 3: no tenant 'b' is declared above"),
   )
-  options = each("", "--invoices")
-  with_tool(() => {
-    expect run_command(options, input: workload)
-      == CommandResult { exit_code: 1, stderr: "whocaused: {message}\n" }
-  })
+  expect_refusal(each("", "--invoices"), workload, message)
 }

@@ -1,7 +1,7 @@
 // Runs floods in a limited amount of memory. A run that asks for more fails its test.
 import tasks
 import ./kernel
-import ./parser { parse }
+import ./lines { parse_lines }
 
 const fixed_bytes = 100_000  // For the kernel, its threads and the statement.
 
@@ -13,7 +13,7 @@ const bytes_each_flush = 240
 
 // Returns the tenant's cycles in servers. The run is refused if more than `most` ever wait at once.
 fn served_within(bytes: Int, most: Size, lines: Str) -> Int {
-  var workload = parse("tenant a\n{lines}")
+  var workload = parse_lines("tenant a\n{lines}")
   workload.max_unfinished = most
   limits = tasks.Limits { memory: fixed_bytes + bytes * most }
   tasks.isolated(limits, () => kernel.run(workload).accounts[0].served)
@@ -22,10 +22,10 @@ fn served_within(bytes: Int, most: Size, lines: Str) -> Int {
 test "bursts that are finished take no memory" {
   servers = List.filled_by(50, at => {
     n = at + 1
-    "server s{n}\non get\nwork 700\nport {n} of a to s{n}.get\npackets 4_000 to {n} at {n}0_000_000_000\n"
+    "server s{n}\non get\nwork 700\nport {n} of a to s{n}.get\npackets 4_000 to {n} at {n}0_000_000_000"
   })
 
-  expect served_within(bytes_each, 4000, servers.join("")) == 50 * 4000 * 700
+  expect served_within(bytes_each, 4000, servers.join("\n")) == 50 * 4000 * 700
 }
 
 // How each server gets its burst.
@@ -60,9 +60,9 @@ test "memory follows the most that wait at once, wherever they've waited" (
     == servers * burst * 7 + messages
 }
 
-// The ticket's flood is 128 times this, and so is as far past a power of two.
+// This is a 128th of "a stream" in slow/memory.sh, and so is as far past a power of two.
 test "a flood that waits for the driver and then for its server keeps to the promise" {
-  lines = "server s\non get\nwork 9_000\nport 80 of a to s.get\npackets 78_125 to 80 every 2000\n"
+  lines = "server s\non get\nwork 9_000\nport 80 of a to s.get\npackets 78_125 to 80 every 2000"
   expect served_within(bytes_each, 78_125, lines) == 78_125 * 9000
 }
 

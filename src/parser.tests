@@ -1,4 +1,5 @@
 import random
+import ./lines { parse_lines }
 import ./plans { random_plan }
 
 const cut_short = "the line has no ending, so the workload may have been cut short"
@@ -8,9 +9,7 @@ fn outcome(input: [u8]) -> Text {
   "accepted"
 }
 
-// These two end the last line.
 fn refusal(lines: Str) -> Text { outcome("{lines}\n") }
-fn parse_lines(lines: Str) -> Workload { parse("{lines}\n") }
 
 test "reads settings, tenants and processes" {
   workload = parse_lines("""
