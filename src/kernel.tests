@@ -3,13 +3,15 @@ import ./lines { parse_lines }
 import ./periods { TooManyRows }
 
 // Runs a workload of the tenants ann and bob, in which a context switch costs 10 cycles.
-fn simulate_with(lines: Str) -> Statement {
+pub fn simulate_with(lines: Str) -> Statement {
   run(parse_lines("set switch 10\ntenant ann\ntenant bob\n{lines}"))
 }
 
-fn Statement.account(self, name: Str) -> Account {
-  @accounts.first_where(account => account.name == name) else panic("no account {name}")
+pub fn account_in(bill: Statement, name: Str) -> Account {
+  bill.accounts.first_where(account => account.name == name) else panic("no account {name}")
 }
+
+fn Statement.account(self, name: Str) -> Account { account_in(self, name) }
 
 fn Statement.time_of(self, name: Str) -> Int {
   @processes.first_where(process => process.name == name)?.cycles else panic("no process {name}")
@@ -38,15 +40,6 @@ test "threads take turns, and the timer is off for one that's alone" {
   expect bill.account("context switches").total == 30
   expect bill.account("timer interrupts").total == 9
   expect bill.time_of("long") == 1006 and bill.time_of("short") == 153
-}
-
-test "two tenants that each compute for a month get their statement promptly" {
-  month = 30 * 86_400 * 3_000_000_000
-  bill = simulate_with("process one of ann\nwork {month}\nprocess two of bob\nwork {month}")
-  turns = 2 * month / 100_000
-  expect bill.account("ann").total == month + 10 and bill.account("bob").total == month + 10
-  expect bill.account("context switches").total == (turns - 2) * 10
-  expect bill.account("timer interrupts").total == (turns - 2) * 500
 }
 
 test "a process with no steps exits at once, however often it repeats" {
@@ -370,12 +363,6 @@ test "a run stops at the row that's one too many, in the middle of a period" {
   expect invoice(Workload { ..workload, max_rows }) fails TooManyRows { .. }
 }
 
-test "many long steps are refused for their rows before they're run through" {
-  jobs = List.filled_by(2000, at => "process job{at} of ann\nwork 1_000_000_000_000_000")
-  workload = parse_lines("period 1_000_000_000\nprice 1 per 1\ntenant ann\n{jobs.join("\n")}")
-  expect invoice(workload) fails TooManyRows { limit: 1_000_000 }
-}
-
 test "idle periods take no time, and have no rows" {
   workload = parse_lines("""
     period 1
@@ -388,18 +375,4 @@ test "idle periods take no time, and have no rows" {
     """)
   expect invoice(Workload { ..workload, max_rows: 8 }).list.map(each => Int(each.period))
     == [1_000_000_000_000_000_001, 2_000_000_000_000_000_002]
-}
-
-// These two would be far over their time limit, if each exit or packet took a lap of single turns.
-test "many jobs of different lengths get their statement promptly" {
-  jobs = List.filled_by(30_000, at => "process job{at} of ann\nwork {(at + 1) * 3_000_000}")
-  bill = simulate_with(jobs.join("\n"))
-  expect bill.account("ann").own == 30_000 * 30_001 / 2 * 3_000_000
-}
-
-test "many long jobs get their statement promptly, though packets keep coming" {
-  jobs = List.filled_by(5000, at => "process job{at} of ann\nwork 300_000_000_000")
-  bill = simulate_with("{jobs.join("\n")}\npackets 100_000 to 80 every 15_000_000_000")
-  expect bill.account("ann").own == 5000 * 300_000_000_000
-  expect bill.account("stray packets").total == 100_000 * (2000 + 10 + 800)
 }

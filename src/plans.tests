@@ -51,8 +51,8 @@ const setting_ranges: List<(Text, Int, Int)> = [
 
 const last_port = 5  // This one never has an owner, and the others may not.
 
-// A small, crowded workload, in which most things overlap or tie. Its declarations are mixed, so
-// that an owner is seldom the first or the latest one above.
+// A small workload, in which most things overlap or tie. Its declarations are mixed, so that an
+// owner is seldom the first or the latest one above.
 pub fn random_plan(seed: u32) -> Plan {
   var rng = random.new(seed), plan = Plan {}
   plan.add_tenant()
@@ -86,7 +86,7 @@ pub fn random_plan(seed: u32) -> Plan {
 
 // A few more processes, whose steps take many turns, with time between the things that happen. The
 // kernel charges most of these turns together.
-pub fn crowded_plan(seed: u32) -> Plan {
+pub fn long_jobs_plan(seed: u32) -> Plan {
   var rng = random.new(seed), plan = Plan { stretch: 12 }
   for at in 0..setting_ranges.size { plan.add_setting(edit rng, at) }
   for _ in 0..3 {

@@ -1,4 +1,4 @@
-// Tries the kernel on small, crowded workloads, in which most things overlap or tie.
+// Tries the kernel on small random workloads, in which most things overlap or tie.
 import ./invoices { Invoices }
 import ./kernel { Flood }
 import ./ledger { ClockOverflow }
@@ -7,11 +7,11 @@ import ./periods { TooManyRows }
 import ./plain_invoices { plain_invoices }
 import ./plain_kernel { Bills, Charges, journal_of, most_unfinished, run_plainly }
 import ./plain_statement { plain_statement }
-import ./plans { crowded_plan, longest_time, random_plan }
+import ./plans { longest_time, random_plan }
 import ./statement { Statement }
 import ./workload { Setting, TenantId, Workload }
 
-fn bills_in(statement: Statement) -> Bills {
+pub fn bills_in(statement: Statement) -> Bills {
   var bills = Bills { busy: statement.busy, idle: statement.idle }
   for account in statement.accounts {
     if account.total == 0 and account.after_exit == 0 { continue }
@@ -44,7 +44,7 @@ test "every name and number that's printed agrees with the plain kernel's" (seed
     == plain_statement(plan, run_plainly(plan))
 }
 
-fn rows_of(invoices: Invoices) -> List<Text> {
+pub fn rows_of(invoices: Invoices) -> List<Text> {
   var rows = List<Text>()
   invoices.write(row => rows.push(row.utf8_lossy().trim_suffix("\n")))
   rows
@@ -53,13 +53,6 @@ fn rows_of(invoices: Invoices) -> List<Text> {
 test "every row of the invoices agrees with the plain kernel's" (seed: u32) {
   plan = random_plan(seed)
   expect rows_of(kernel.invoice(parse(plan.text))) == plain_invoices(plan, journal_of(plan))
-}
-
-test "both bills and the invoices agree with the plain kernel's for long steps too" (seed: u32) {
-  plan = crowded_plan(seed)
-  workload = parse(plan.text)
-  expect bills_in(kernel.run(workload)) == run_plainly(plan)
-  expect rows_of(kernel.invoice(workload)) == plain_invoices(plan, journal_of(plan))
 }
 
 fn without_minimums(workload: Workload) -> Workload {
@@ -173,54 +166,6 @@ test "a damaged file is refused at the damage or later, or else runs" (
   }
 
   _ = kernel.run(workload).text()
-}
-
-// If the kernel took each of the turns by itself, this would be far over its time limit.
-test "work that's a trillion times as long is billed in full, and promptly" (seed: u32) {
-  workload = parse(random_plan(seed).text)
-  times = 1_000_000_000_000
-  messages = charges_with_work_times(workload, 0)
-  usual = charges_with_work_times(workload, 1)
-  for tenant, charge in charges_with_work_times(workload, times) {
-    expect charge == messages[tenant] + times * (usual[tenant] - messages[tenant])
-  }
-}
-
-// Each tenant's own and server cycles, if every `work` step is multiplied.
-fn charges_with_work_times(workload: Workload, times: Size) -> List<Int> {
-  accounts = kernel.run(with_work_times(workload, times)).accounts
-  tenants = accounts.filter(account => account.payer is :tenant)
-  tenants.map(account => Int(account.own) + account.served)
-}
-
-fn with_work_times(take workload: Workload, times: Size) -> Workload {
-  for edit steps in workload.scripts {
-    for edit step in steps {
-      if step is :work(cycles) { step = :work(cycles * times) }
-    }
-  }
-
-  workload
-}
-
-// The plain kernel can't go this far, and nearly all of these turns are charged together.
-test "long work's invoices add up to its statement, promptly" (seed: u32, periods: u8) {
-  var workload = with_work_times(parse(random_plan(seed).text), 1_000_000_000_000)
-  statement = kernel.run(workload)
-  workload.period = (statement.busy + statement.idle) / (Int(periods) + 1) + 1
-  invoices = kernel.invoice(workload).list
-  expect invoices.sum(invoice => invoice.busy) == statement.busy
-  for tenant in 0..workload.tenants.size {
-    mine = invoices.flat_map(invoice => invoice.lines.filter(line => line.tenant == tenant))
-    account = statement.accounts[tenant]
-    expect mine.sum(line => line.charges.own) == account.own
-    expect mine.sum(line => line.charges.served) == account.served
-    expect mine.sum(line => line.charges.switches) == account.switches
-    expect mine.sum(line => line.charges.interrupts) == account.interrupts
-    expect mine.sum(line => line.charges.flushes) == account.flushes
-    expect mine.sum(line => line.charges.total) == account.total
-    expect mine.sum(line => line.charges.after_exit) == account.after_exit
-  }
 }
 
 // Running out of clock is the only way for a huge cost to go wrong.
