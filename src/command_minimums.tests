@@ -259,3 +259,33 @@ test "a tenant's last row has all that it owes, though the run goes on" with sce
     3,busy cycles,,,,,,70,,
     """)
 }
+
+test "a last row under the minimum is invoiced, though an idle period follows" with scenarios {
+  workload = """
+    set switch 0
+    period 1_000
+    price 1 per 10
+    minimum 50
+    tenant a
+    tenant b
+    process p of a repeat 2 at 100
+      work 200
+      sleep 800
+    process q of b at 3_000
+      work 70
+    """
+  expect_invoices(workload, """
+    1,a,200,0,0,0,0,200,0,0.00
+    1,declared overhead,,,,,,0,,
+    1,held at close,,,,,,0,,
+    1,busy cycles,,,,,,200,,
+    2,a,200,0,0,0,0,200,0,0.40
+    2,declared overhead,,,,,,0,,
+    2,held at close,,,,,,0,,
+    2,busy cycles,,,,,,200,,
+    4,b,70,0,0,0,0,70,0,0.07
+    4,declared overhead,,,,,,0,,
+    4,held at close,,,,,,0,,
+    4,busy cycles,,,,,,70,,
+    """)
+}

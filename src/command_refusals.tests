@@ -28,6 +28,11 @@ test "a mistake in a minimum is refused, with or without invoices" with scenario
   expect_refusal(each("", "--invoices"), workload, message)
 }
 
+test "a step after a minimum is refused" with scenarios {
+  workload = "tenant a\nprocess p of a\n  work 5\nminimum 5 for a\n  work 7"
+  expect_refusal("", workload, "line 5: a step has to follow a process or an 'on'")
+}
+
 test "a workload that's cut off in its last line is refused" with scenarios {
   with_tool(() => {
     expect run_command("--invoices", input: "price 1 per 100\ntenant a\nprocess p of a\nwork 10_00")
@@ -83,9 +88,10 @@ test "a run that overflows the clock gets no invoices" with scenarios {
 }
 
 test "a flush with too many pages is refused" with scenarios {
+  process = each(small, "tenant a\nprocess p of a")
   expect_refusal(
     "",
-    "{small}\nwrite 9223372036854775807\nwrite 1",
+    "{process}\n  write 9223372036854775807\n  write 1",
     "a flush would have more than 9223372036854775807 pages",
   )
 }
@@ -104,4 +110,12 @@ test "too large an amount stops the invoices, and not the statement" with scenar
     "the amounts for tenant 'ann' would add up to more than 9223372036854775807 cents",
   )
   with_tool(() => { expect run_lines("", workload) == run_command("in") })
+}
+
+test "amounts that each fit are refused if their sum doesn't" with scenarios {
+  expect_refusal(
+    "--invoices",
+    "set switch 0\nperiod 1\nprice 4611686018427387904 per 1\ntenant a\nprocess p of a\n  work 2",
+    "the amounts for tenant 'a' would add up to more than 9223372036854775807 cents",
+  )
 }

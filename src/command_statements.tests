@@ -1,6 +1,6 @@
 // Whole statements, as the command prints them.
-import server/scenarios
-import ./main { expect_statement }
+import server/scenarios { CommandResult, run_command, write_file }
+import ./main { expect_statement, with_tool }
 
 test "a tenant that only yields pays for the whole machine" with scenarios {
   workload = """
@@ -220,4 +220,104 @@ test "a stray packet takes its share of the switch to the driver" with scenarios
     The machine was busy for 14,200 cycles, and idle for 200,000.
     The bill by process leaves 100.0% of the busy cycles billed to nobody.
     """)
+}
+
+test "a tag goes through two servers to the disk, after its sender exits" with scenarios {
+  workload = """
+    tenant a
+    tenant b
+    server db
+      on get
+        work 700
+        read
+    server web
+      on page
+        work 40
+        call db.get
+    process p of a
+      send web.page
+    process q of b at 1_000_000
+      call db.get
+    """
+  statement = """
+    Charges by cause
+    tenant  own work  in servers  switches  interrupts  flushes   total  after exit
+    a            300       1,040     7,500       4,300        0  13,140      11,340
+    b            300         700     6,000       4,300        0  11,300           0
+
+    Declared overhead
+    kind              cycles
+    context switches       0
+    timer interrupts       0
+    stray packets          0
+
+    Bill by process
+    process    billed to  cycles
+    [kernel]   (nobody)   20,500
+    p          a             300
+    q          b             300
+    db         (nobody)    1,400
+    web        (nobody)      340
+    [driver]   (nobody)    1,600
+    [flusher]  (nobody)        0
+
+    The two bills compared
+    payer              by cause  by process  difference
+    a                    13,140         300      12,840
+    b                    11,300         300      11,000
+    declared overhead         0           0           0
+    billed to nobody          0      23,840     -23,840
+    busy cycles          24,440      24,440           0
+
+    The machine was busy for 24,440 cycles, and idle for 1,186,860.
+    The bill by process leaves 97.5% of the busy cycles billed to nobody.
+    """
+  with_tool(() => {
+    write_file("host.txt", "{workload}\n")
+    expect run_command("host.txt") == CommandResult { exit_code: 0, stdout: "{statement}\n" }
+  })
+}
+
+test "a flush's spare cycle goes to its first writer, in a workload from Windows" with scenarios {
+  input = "\u{feff}tenant a\r\ntenant b\r\ntenant c\r\nset flush 20_001\r\n"
+    + "process r of c\r\n\twrite 1 # first\r\n"
+    + "process q of b\r\n\twrite 1\r\n"
+    + "process p of a\r\n\twrite 1\r\n"
+  statement = """
+    Charges by cause
+    tenant  own work  in servers  switches  interrupts  flushes   total  after exit
+    a              0           0     1,500       1,433    7,567  10,500       9,000
+    b              0           0     1,500       1,433    7,567  10,500       9,000
+    c              0           0     1,500       1,434    7,567  10,501       9,001
+
+    Declared overhead
+    kind              cycles
+    context switches       0
+    timer interrupts       0
+    stray packets          0
+
+    Bill by process
+    process    billed to  cycles
+    [kernel]   (nobody)    9,500
+    r          c               0
+    q          b               0
+    p          a               0
+    [driver]   (nobody)      800
+    [flusher]  (nobody)   21,201
+
+    The two bills compared
+    payer              by cause  by process  difference
+    a                    10,500           0      10,500
+    b                    10,500           0      10,500
+    c                    10,501           0      10,501
+    declared overhead         0           0           0
+    billed to nobody          0      31,501     -31,501
+    busy cycles          31,501      31,501           0
+
+    The machine was busy for 31,501 cycles, and idle for 1,197,000.
+    The bill by process leaves 100.0% of the busy cycles billed to nobody.
+    """
+  with_tool(() => {
+    expect run_command("-", input) == CommandResult { exit_code: 0, stdout: "{statement}\n" }
+  })
 }

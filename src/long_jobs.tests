@@ -92,6 +92,35 @@ test "long jobs take turns among packets, requests, flushes and closes" with sce
     """)
 }
 
+test "a server's long job is after exit only from when its sender exits" with scenarios {
+  workload = """
+    period 12_000_000
+    price 1 per 10_000
+    tenant a
+    tenant b
+    server s
+      on get
+        work 9_000_000
+    process p of a
+      send s.get
+      work 3_000_000
+    process q of b
+      work 9_000_000
+    """
+  expect_invoices(workload, """
+    1,a,3000300,4362700,3000,0,0,7366000,1362700,7.36
+    1,b,4400000,0,1500,0,0,4401500,0,4.40
+    1,declared overhead,,,,,,232500,,
+    1,held at close,,,,,,0,,
+    1,busy cycles,,,,,,12000000,,
+    2,a,0,4637300,0,0,0,4637300,4637300,4.64
+    2,b,4600000,0,0,0,0,4600000,0,4.60
+    2,declared overhead,,,,,,183500,,
+    2,held at close,,,,,,0,,
+    2,busy cycles,,,,,,9420800,,
+    """)
+}
+
 test "both bills and the invoices agree with the plain kernel's for long steps too" (seed: u32) {
   plan = long_jobs_plan(seed)
   workload = parse(plan.text)

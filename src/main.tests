@@ -41,8 +41,10 @@ test "prints the statement for a file or for standard input" with scenarios {
 
 test "a file that's missing ends the tool with 2" with scenarios {
   with_tool(() => {
-    expect run_command("x")
-      == CommandResult { exit_code: 2, stderr: "whocaused: \"x\": no such file or folder\n" }
+    expect run_command("missing.txt") == CommandResult {
+      exit_code: 2,
+      stderr: "whocaused: \"missing.txt\": no such file or folder\n",
+    }
   })
 }
 
