@@ -1,6 +1,7 @@
 #!/bin/sh
 # Tries the real limit on rows, and adds up the invoices of 100,000 tenants over many periods.
 set -eu
+. "$(dirname "$0")/helpers.sh"
 
 # Tenant a works through 250,000 periods of four rows, and leaves the last one's last cycle idle.
 printf 'period 2\nprice 1 per 3\nset switch 0\ntenant a\nprocess p of a\nwork 499_999\n' > full
@@ -13,16 +14,11 @@ printf 'period 2\nprice 1 per 3\nset switch 0\ntenant a\nprocess p of a\nwork 49
 [ "$(cut -d , -f 1-9 put_off | cksum)" = "$(cut -d , -f 1-9 out | cksum)" ]
 [ "$(grep -c ',1\.00$' put_off)" -eq 1666 ]
 [ "$(grep -c ',0\.00$' put_off)" -eq 248333 ]
-grep -qx '250000,a,1,0,0,0,0,1,0,0\.66' put_off
+expect_line put_off '250000,a,1,0,0,0,0,1,0,0.66'
 
 # If another tenant uses the idle cycle, there's one row too many.
 printf 'tenant b\nprocess q of b at 499_999\nwork 1\n' >> full
-code=0
-"$PROGRAM" --invoices full > out 2> err || code=$?
-if [ "$code" != 1 ] || [ -s out ] || ! grep -q '1,000,000 rows' err; then
-  echo "expected a refusal, but got exit code $code: $(cat err)"
-  exit 1
-fi
+expect_refusal 'the invoices would have more than 1,000,000 rows' --invoices full
 
 # A close that looked at every tenant would take minutes here.
 awk 'BEGIN {
