@@ -1,13 +1,13 @@
 // A simulated kernel with one processor. Its threads take turns, and each works through an inbox of
 // messages. Every message has a billing tag, which the thread takes on while it handles it.
-part audit, backlog, boot, devices, grouping, holds, laps, writeback
+part audit, backlog, boot, devices, holds, identical_turns, turn_charges, writeback
 
 import sorted { SortedMap }
 import ./demand {
   Meter, charges_what_is_caused, cycles_of, demand, divides_by_what_is_caused, earliest_exit,
   packet_demand, process_demand, script_demand, steps_demand, steps_of, traffic_demand,
 }
-import ./groups { Group, GroupId, Groups, Waiting }
+import ./group_tree { Group, GroupId, Groups, Waiting }
 import ./invoices { Invoices, is_invoiced_in_full, is_priced_by, keeps_minimums, terms_in }
 import ./ledger {
   Account, AccountId, Batch, ClockOverflow, Container, ContainerId, Contribution, HoldId, Ledger,
@@ -87,7 +87,7 @@ type Kernel {
   dirty: DirtyPages = DirtyPages {},
   unfinished: Size = 0,  // Packets, requests and flushes.
 
-  // These are explained in grouping.stet.
+  // These are explained in identical_turns.stet and turn_charges.stet.
   groups: Groups = Groups.new(),
   grouped_servers: SortedMap<(Int, Int), GroupId> = SortedMap.new(),  // By requester and thread.
   uncharged: Cycles = 0,  // The cycles of the groups' turns that the ledger doesn't have yet.

@@ -1,7 +1,11 @@
-// Laps alone would leave every exit and event to cost a lap of single turns. So a thread that's
-// stopped in a long step joins a group, which takes its members' turns at once, and is only taken
-// apart where something happens. The ledger is told of a thread's turns when it leaves, or sooner
-// if that could change a bill: before a close, and before its requester exits.
+// Threads with long steps can take billions of turns, all alike. This finds those turns, and takes
+// them together in two ways. turn_charges.stet then charges for them.
+//
+// - A lap is one whole turn for each ready thread. Laps in which nothing else happens are quiet,
+//   and any number of them are taken at once.
+// - Laps alone would leave every exit and event to cost a lap of single turns. So a thread that's
+//   stopped in a long step joins a group, which takes its members' turns at once, and is only taken
+//   apart where something happens. group_tree.stet has the structure that holds them.
 part of kernel
 
 // Joining and leaving a group costs about as much as this many single turns.
@@ -53,12 +57,6 @@ fn Kernel.run_group(edit self, group: GroupId) {
   @run_quiet_laps()
 }
 
-fn Kernel.give_turns(edit self, group: GroupId, turns: Count) {
-  @groups.give_turns(group, turns)
-  @uncharged += Int(@turn_cycles() * @groups.at(group).size * turns)
-  @groups_deadline = @ledger.latest_close()
-}
-
 // Puts a group's halves, or its one thread, at the front of the ready queue.
 fn Kernel.open_group(edit self, group: GroupId) {
   proved require @is_in_order(), @tracks_holds()
@@ -84,49 +82,60 @@ fn Kernel.open_group(edit self, group: GroupId) {
   @groups.open(group)
 }
 
-// Tells the ledger of the turns that a thread has taken in groups.
-fn Kernel.catch_up(edit self, thread: ThreadId, turns: Int) {
-  proved require @is_in_order(), @tracks_holds()
+// Call this just after the timer has ended a turn. At least two threads are ready then, and the one
+// that ran last is at the back, so every turn begins with a switch.
+fn Kernel.run_quiet_laps(edit self) {
+  proved require @is_in_order(), @tracks_holds(), @running is none
   claim if succeeds { keeps_count(old self, self) }
   claim if succeeds { keeps_books(old self, self) }
   claim if succeeds { @tracks_holds() }
 
-  if turns == 0 { return }
-  @uncharged -= Int(@turn_cycles() * turns)
-  @charge_turns(thread, turns)
-}
+  // Looking for them visits the whole ready queue, so it's only done once in a lap.
+  @turns_since_look += 1
+  if @turns_since_look < @ready.size { return }
+  @turns_since_look = 0
 
-// The turns that servers have taken for a requester so far aren't after its exit.
-fn Kernel.catch_up_servers(edit self, requester: ContainerId) {
-  proved require @is_in_order(), @tracks_holds()
-  claim if succeeds { keeps_count(old self, self) }
-  claim if succeeds { keeps_books(old self, self) }
-  claim if succeeds { @tracks_holds() }
+  var laps = @fewest_turns_left()
+  if laps == 0 { return }
+  lap_cycles = @lap_cycles()
+  laps = min(laps, times_below(@time_to_event(), lap_cycles))
+  if @ledger.periods is some(periods) {
+    // Each close takes a lap of single turns, so it could be long before the rows ran out.
+    periods.check_rows(@now(), Int(lap_cycles * laps) + @now())
 
-  if @grouped_servers.is_empty() { return }
-  theirs = @grouped_servers.iter().at_least((Int(requester), 0)).less_than((Int(requester) + 1, 0))
-  for single in theirs.map((_, single) => single) {
-    if @groups.at(single).shape is :one(thread) { @catch_up(thread, @groups.collect_turns(single)) }
+    // The cycles below are spent out of order, so they all have to be in one period.
+    laps = min(laps, times_below(@time_to_close(), lap_cycles))
+  }
+
+  if laps == 0 { return }
+  for at in 0..@ready.size {
+    match @ready[at] {
+      :thread(thread) => @charge_turns(thread, laps)
+      :group(group) => @give_turns(group, laps)
+    }
   }
 }
 
-// Whether the next interrupt or turn could reach the groups' deadline.
-fn Kernel.is_deadline_near(self) -> Bool {
-  time_left = @groups_deadline - @now()
-  if @finished_on_disk.is_empty() and @network.unreported == 0 {
-    time_left <= @turn_cycles()
-  } else {
-    time_left <= @workload.get(:interrupt)
+// How many laps will be over before any step is done.
+fn Kernel.fewest_turns_left(self) -> Int {
+  var fewest = Int.max_value()
+  for waiting in @ready {
+    fewest = min(fewest, match waiting {
+      :thread(thread) =>
+        times_below(@step_cost(thread) - @threads[thread].spent, @workload.get(:quantum))
+      :group(group) => @groups.at(group).turns_left
+    })
   }
+
+  fewest
 }
 
-fn Kernel.catch_up_everyone(edit self) {
-  proved require @is_in_order(), @tracks_holds()
-  claim if succeeds { keeps_count(old self, self) }
-  claim if succeeds { keeps_books(old self, self) }
-  claim if succeeds { @tracks_holds() }
+fn Kernel.lap_cycles(self) -> i128 {
+  singles = @ready.count(waiting => waiting is :thread(_))
+  @turn_cycles() * (singles + @groups.members)
+}
 
-  if @now() >= @groups_deadline { panic("the ledger is never behind at a close") }
-
-  for (thread, turns) in @groups.collect_all_turns() { @catch_up(thread, turns) }
+// How many times `size` fits in `limit`, with something left over.
+fn times_below(limit: Int, size: i128) -> Int {
+  if limit <= size { 0 } else { Int(i128(limit - 1) / size) }
 }

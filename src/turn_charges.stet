@@ -1,0 +1,81 @@
+// Charges for the turns that identical_turns.stet takes together. A group's turns move the kernel's
+// clock at once, but the ledger is only told of each member's when it leaves, or sooner if that
+// could change a bill: before a close, and before its requester exits.
+part of kernel
+
+fn Kernel.turn_cycles(self) -> i128 {
+  i128(@workload.get(:switch)) + @workload.get(:quantum) + @workload.get(:timer)
+}
+
+// Charges for whole turns of a thread that's in the ready queue.
+fn Kernel.charge_turns(edit self, thread: ThreadId, turns: Count) {
+  proved require @is_in_order(), @tracks_holds()
+  claim if succeeds { keeps_count(old self, self) }
+  claim if succeeds { keeps_books(old self, self) }
+  claim if succeeds { @tracks_holds() }
+
+  (running, turn_left) = (@running, @turn_left)
+
+  // The timer ends each of these turns, so only the first switch can be a tenant's.
+  @running = none
+  @spend(@switch_tag(thread), @workload.get(:switch))
+  @spend(@overhead_tag(:switch), (turns - 1) * @workload.get(:switch))
+  @running = thread
+  @work(thread, turns * @workload.get(:quantum))
+  @spend(@overhead_tag(:timer), turns * @workload.get(:timer))
+  @threads[thread].was_preempted = true
+  (@running, @turn_left) = (running, turn_left)
+}
+
+fn Kernel.give_turns(edit self, group: GroupId, turns: Count) {
+  @groups.give_turns(group, turns)
+  @uncharged += Int(@turn_cycles() * @groups.at(group).size * turns)
+  @groups_deadline = @ledger.latest_close()
+}
+
+// Tells the ledger of the turns that a thread has taken in groups.
+fn Kernel.catch_up(edit self, thread: ThreadId, turns: Int) {
+  proved require @is_in_order(), @tracks_holds()
+  claim if succeeds { keeps_count(old self, self) }
+  claim if succeeds { keeps_books(old self, self) }
+  claim if succeeds { @tracks_holds() }
+
+  if turns == 0 { return }
+  @uncharged -= Int(@turn_cycles() * turns)
+  @charge_turns(thread, turns)
+}
+
+// The turns that servers have taken for a requester so far aren't after its exit.
+fn Kernel.catch_up_servers(edit self, requester: ContainerId) {
+  proved require @is_in_order(), @tracks_holds()
+  claim if succeeds { keeps_count(old self, self) }
+  claim if succeeds { keeps_books(old self, self) }
+  claim if succeeds { @tracks_holds() }
+
+  if @grouped_servers.is_empty() { return }
+  theirs = @grouped_servers.iter().at_least((Int(requester), 0)).less_than((Int(requester) + 1, 0))
+  for single in theirs.map((_, single) => single) {
+    if @groups.at(single).shape is :one(thread) { @catch_up(thread, @groups.collect_turns(single)) }
+  }
+}
+
+// Whether the next interrupt or turn could reach the groups' deadline.
+fn Kernel.is_deadline_near(self) -> Bool {
+  time_left = @groups_deadline - @now()
+  if @finished_on_disk.is_empty() and @network.unreported == 0 {
+    time_left <= @turn_cycles()
+  } else {
+    time_left <= @workload.get(:interrupt)
+  }
+}
+
+fn Kernel.catch_up_everyone(edit self) {
+  proved require @is_in_order(), @tracks_holds()
+  claim if succeeds { keeps_count(old self, self) }
+  claim if succeeds { keeps_books(old self, self) }
+  claim if succeeds { @tracks_holds() }
+
+  if @now() >= @groups_deadline { panic("the ledger is never behind at a close") }
+
+  for (thread, turns) in @groups.collect_all_turns() { @catch_up(thread, turns) }
+}
