@@ -8,6 +8,15 @@
 //   apart where something happens. group_tree.stet has the structure that holds them.
 part of kernel
 
+data IdenticalTurns {
+  groups: Groups = Groups.new(),
+  // Each grouped server's group of one, so that it can be found when its requester exits.
+  servers: SortedMap<Serving, GroupId> = SortedMap.new(),
+  uncharged: Cycles = 0,  // The cycles of the groups' turns that the ledger doesn't have yet.
+  deadline: Cycles = 0,   // The close, or the clock's end, that it needs them before.
+  since_look: Size = 0,   // Preemptions, and groups' turns, since the last look for quiet laps.
+}
+
 // Joining and leaving a group costs about as much as this many single turns.
 const turns_worth_grouping = 4
 
@@ -21,12 +30,9 @@ fn Kernel.requeue(edit self, thread: ThreadId, needed: Cycles) {
 
   if not @is_worth_grouping(thread, needed) { return @ready.push_back(:thread(thread)) }
 
-  single = @groups.single(thread, (needed - 1) / @workload.get(:quantum))
-  if @threads[thread].inbox.first().job is :request(_, _) {
-    _ = @grouped_servers.put((Int(@requester(thread)), Int(thread)), single)
-  }
-
-  @groups.push(edit @ready, single)
+  single = @turns.groups.single(thread, times_below(needed, @workload.get(:quantum)))
+  if @serving(thread) is some(serving) { _ = @turns.servers.put(serving, single) }
+  @turns.groups.push(edit @ready, single)
 }
 
 // The daemons stay out, so that holds.stet can see that they're ready.
@@ -36,7 +42,7 @@ fn Kernel.is_worth_grouping(self, thread: ThreadId, needed: Cycles) -> Bool {
     and needed / turns > @workload.get(:quantum)
     and @threads[thread].inbox.first().tag is :charge(_, _)
     and @time_to_event() > turns * @turn_cycles()
-    and @time_to_close() > turns * @turn_cycles() * (@ready.size + @groups.members)
+    and @time_to_close() > turns * @turn_cycles() * (@ready.size + @turns.groups.members)
 }
 
 // A group has come to the front. Each member takes a turn if all of those would be alike.
@@ -46,14 +52,14 @@ fn Kernel.run_group(edit self, group: GroupId) {
   claim if succeeds { keeps_books(old self, self) }
   claim if succeeds { @tracks_holds() }
 
-  Group { size, turns_left, .. } = @groups.at(group)
+  Group { size, turns_left, .. } = @turns.groups.at(group)
   is_alone = size == 1 and @ready.is_empty()  // Then the timer is off.
   time_left = min(@time_to_event(), @time_to_close())
   if is_alone or turns_left == 0 or @turn_cycles() * size >= time_left { return @open_group(group) }
 
   @give_turns(group, 1)
   @last_run = none  // It's the group's last member, which won't be the next to run.
-  @groups.push(edit @ready, group)
+  @turns.groups.push(edit @ready, group)
   @run_quiet_laps()
 }
 
@@ -64,22 +70,19 @@ fn Kernel.open_group(edit self, group: GroupId) {
   claim if succeeds { keeps_books(old self, self) }
   claim if succeeds { @tracks_holds() }
 
-  match @groups.at(group).shape {
+  match @turns.groups.at(group).shape {
     :pair(first, second) => {
       @ready.push_front(:group(second))
       @ready.push_front(:group(first))
     }
     :one(thread) => {
-      @catch_up(thread, @groups.collect_turns(group))
-      if @threads[thread].inbox.first().job is :request(_, _) {
-        _ = @grouped_servers.remove((Int(@requester(thread)), Int(thread)))
-      }
-
+      @catch_up(thread, @turns.groups.collect_turns(group))
+      if @serving(thread) is some(serving) { _ = @turns.servers.remove(serving) }
       @ready.push_front(:thread(thread))
     }
   }
 
-  @groups.open(group)
+  @turns.groups.open(group)
 }
 
 // Call this just after the timer has ended a turn. At least two threads are ready then, and the one
@@ -91,9 +94,9 @@ fn Kernel.run_quiet_laps(edit self) {
   claim if succeeds { @tracks_holds() }
 
   // Looking for them visits the whole ready queue, so it's only done once in a lap.
-  @turns_since_look += 1
-  if @turns_since_look < @ready.size { return }
-  @turns_since_look = 0
+  @turns.since_look += 1
+  if @turns.since_look < @ready.size { return }
+  @turns.since_look = 0
 
   var laps = @fewest_turns_left()
   if laps == 0 { return }
@@ -123,7 +126,7 @@ fn Kernel.fewest_turns_left(self) -> Int {
     fewest = min(fewest, match waiting {
       :thread(thread) =>
         times_below(@step_cost(thread) - @threads[thread].spent, @workload.get(:quantum))
-      :group(group) => @groups.at(group).turns_left
+      :group(group) => @turns.groups.at(group).turns_left
     })
   }
 
@@ -132,7 +135,7 @@ fn Kernel.fewest_turns_left(self) -> Int {
 
 fn Kernel.lap_cycles(self) -> i128 {
   singles = @ready.count(waiting => waiting is :thread(_))
-  @turn_cycles() * (singles + @groups.members)
+  @turn_cycles() * (singles + @turns.groups.members)
 }
 
 // How many times `size` fits in `limit`, with something left over.

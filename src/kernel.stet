@@ -75,23 +75,16 @@ type Kernel {
   timeline: Timeline<Event> = Timeline.new(),
   threads: List<Thread> = [],
   daemons: List<ThreadId> = [],
-  servers: List<ThreadId> = [],
+  servers: List<ThreadId> = [],  // In rising order.
   ready: Deque<Waiting> = Deque(),
   running: ThreadId? = none,
   last_run: ThreadId? = none,
   turn_left: Cycles = 0,
-  // Preemptions, and groups' turns, since it last looked for quiet laps.
-  turns_since_look: Size = 0,
+  turns: IdenticalTurns = IdenticalTurns {},
   finished_on_disk: Queue<Cause> = Queue.new(),  // Each is waiting for its interrupt.
   network: Network = Network {},
   dirty: DirtyPages = DirtyPages {},
   unfinished: Size = 0,  // Packets, requests and flushes.
-
-  // These are explained in identical_turns.stet and turn_charges.stet.
-  groups: Groups = Groups.new(),
-  grouped_servers: SortedMap<(Int, Int), GroupId> = SortedMap.new(),  // By requester and thread.
-  uncharged: Cycles = 0,  // The cycles of the groups' turns that the ledger doesn't have yet.
-  groups_deadline: Cycles = 0,  // The close, or the clock's end, that it needs them before.
 }
 
 pub fn run(workload: Workload) -> Statement {
@@ -178,10 +171,10 @@ fn Kernel.is_drained(self) -> Bool {
   @threads.all(thread => thread.inbox.is_empty())
     and @network.ring.is_empty()
     and @dirty.by_writer.is_empty()
-    and @uncharged == 0
+    and @turns.uncharged == 0
 }
 
-fn Kernel.now(self) -> Cycles { @ledger.now + @uncharged }
+fn Kernel.now(self) -> Cycles { @ledger.now + @turns.uncharged }
 
 // Returns the time that's a number of cycles from now.
 fn Kernel.after(self, cycles: Cycles) -> Cycles {
@@ -210,7 +203,7 @@ fn Kernel.advance(edit self) -> Bool {
     @handle(event)
   }
 
-  if @uncharged > 0 and @is_deadline_near() { @catch_up_everyone() }
+  if @turns.uncharged > 0 and @is_deadline_near() { @catch_up_everyone() }
   if @next_interrupt() is some(cause) {
     @interrupt(cause)
   } else if @running is some(thread) {

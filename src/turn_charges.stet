@@ -27,10 +27,11 @@ fn Kernel.charge_turns(edit self, thread: ThreadId, turns: Count) {
   (@running, @turn_left) = (running, turn_left)
 }
 
+// Moves the kernel's clock past a group's turns, and leaves the ledger's behind.
 fn Kernel.give_turns(edit self, group: GroupId, turns: Count) {
-  @groups.give_turns(group, turns)
-  @uncharged += Int(@turn_cycles() * @groups.at(group).size * turns)
-  @groups_deadline = @ledger.latest_close()
+  @turns.groups.give_turns(group, turns)
+  @turns.uncharged += Int(@turn_cycles() * @turns.groups.at(group).size * turns)
+  @turns.deadline = @ledger.latest_close()
 }
 
 // Tells the ledger of the turns that a thread has taken in groups.
@@ -41,8 +42,19 @@ fn Kernel.catch_up(edit self, thread: ThreadId, turns: Int) {
   claim if succeeds { @tracks_holds() }
 
   if turns == 0 { return }
-  @uncharged -= Int(@turn_cycles() * turns)
+  @turns.uncharged -= Int(@turn_cycles() * turns)
   @charge_turns(thread, turns)
+}
+
+// A server that's working for a requester. In order, each requester's servers are together.
+data Serving { requester: ContainerId, server: ThreadId }
+
+Serving is Ordered
+
+// Returns none if the thread isn't a server.
+fn Kernel.serving(self, thread: ThreadId) -> Serving? {
+  if @threads[thread].inbox.first().job is not :request(_, _) { return none }
+  Serving { requester: @requester(thread), server: thread }
 }
 
 // The turns that servers have taken for a requester so far aren't after its exit.
@@ -52,16 +64,20 @@ fn Kernel.catch_up_servers(edit self, requester: ContainerId) {
   claim if succeeds { keeps_books(old self, self) }
   claim if succeeds { @tracks_holds() }
 
-  if @grouped_servers.is_empty() { return }
-  theirs = @grouped_servers.iter().at_least((Int(requester), 0)).less_than((Int(requester) + 1, 0))
+  if @turns.servers.is_empty() { return }
+  theirs = @turns.servers.iter()
+    .at_least(Serving { requester, server: @servers[0] })
+    .at_most(Serving { requester, server: @servers[@servers.size - 1] })
   for single in theirs.map((_, single) => single) {
-    if @groups.at(single).shape is :one(thread) { @catch_up(thread, @groups.collect_turns(single)) }
+    if @turns.groups.at(single).shape is :one(thread) {
+      @catch_up(thread, @turns.groups.collect_turns(single))
+    }
   }
 }
 
 // Whether the next interrupt or turn could reach the groups' deadline.
 fn Kernel.is_deadline_near(self) -> Bool {
-  time_left = @groups_deadline - @now()
+  time_left = @turns.deadline - @now()
   if @finished_on_disk.is_empty() and @network.unreported == 0 {
     time_left <= @turn_cycles()
   } else {
@@ -75,7 +91,7 @@ fn Kernel.catch_up_everyone(edit self) {
   claim if succeeds { keeps_books(old self, self) }
   claim if succeeds { @tracks_holds() }
 
-  if @now() >= @groups_deadline { panic("the ledger is never behind at a close") }
+  if @now() >= @turns.deadline { panic("the ledger is never behind at a close") }
 
-  for (thread, turns) in @groups.collect_all_turns() { @catch_up(thread, turns) }
+  for (thread, turns) in @turns.groups.collect_all_turns() { @catch_up(thread, turns) }
 }
