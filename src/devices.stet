@@ -64,7 +64,7 @@ fn Kernel.interrupt(edit self, take cause: Cause) {
   claim if succeeds { @tracks_holds() }
 
   tag = Tag.hold(@ledger.open_hold())
-  @spend(tag, @workload.get(:interrupt))
+  @spend(tag, @workload.get(:interrupt), on_processor: @running)
   @post(@daemons[Int(Daemon.driver)], Message { tag, job: :identify(cause) })
 }
 

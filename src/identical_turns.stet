@@ -42,7 +42,7 @@ fn Kernel.is_worth_grouping(self, thread: ThreadId, needed: Cycles) -> Bool {
     and needed / turns > @workload.get(:quantum)
     and @threads[thread].inbox.first().tag is :charge(_, _)
     and @time_to_event() > turns * @turn_cycles()
-    and @time_to_close() > turns * @turn_cycles() * (@ready.size + @turns.groups.members)
+    and @time_to_latest_close() > turns * @turn_cycles() * (@ready.size + @turns.groups.members)
 }
 
 // A group has come to the front. Each member takes a turn if all of those would be alike.
@@ -54,7 +54,7 @@ fn Kernel.run_group(edit self, group: GroupId) {
 
   Group { size, turns_left, .. } = @turns.groups.at(group)
   is_alone = size == 1 and @ready.is_empty()  // Then the timer is off.
-  time_left = min(@time_to_event(), @time_to_close())
+  time_left = min(@time_to_event(), @time_to_latest_close())
   if is_alone or turns_left == 0 or @turn_cycles() * size >= time_left { return @open_group(group) }
 
   @give_turns(group, 1)
@@ -107,7 +107,7 @@ fn Kernel.run_quiet_laps(edit self) {
     periods.check_rows(@now(), Int(lap_cycles * laps) + @now())
 
     // The cycles below are spent out of order, so they all have to be in one period.
-    laps = min(laps, times_below(@time_to_close(), lap_cycles))
+    laps = min(laps, times_below(@time_to_latest_close(), lap_cycles))
   }
 
   if laps == 0 { return }

@@ -174,6 +174,9 @@ fn Kernel.is_drained(self) -> Bool {
     and @turns.uncharged == 0
 }
 
+// The machine's time. Use it for anything that's scheduled or compared with an event or a close.
+// `ledger.now` only says how far the books have got, and is behind while groups' turns are
+// uncharged.
 fn Kernel.now(self) -> Cycles { @ledger.now + @turns.uncharged }
 
 // Returns the time that's a number of cycles from now.
@@ -184,7 +187,9 @@ fn Kernel.after(self, cycles: Cycles) -> Cycles {
 // It's negative if an event is overdue. With none to come, it's the time until the clock ends.
 fn Kernel.time_to_event(self) -> Int { (@timeline.next_time() else Int.max_value()) - @now() }
 
-fn Kernel.time_to_close(self) -> Int { @ledger.latest_close() - @now() }
+// The time until the ledger's latest period closes. It's 0 or less if that has closed, and the
+// ledger hasn't begun another.
+fn Kernel.time_to_latest_close(self) -> Int { @ledger.latest_close() - @now() }
 
 // Does the most urgent thing that there is to do. Returns false if there's none, now or later.
 fn Kernel.advance(edit self) -> Bool {
@@ -275,7 +280,10 @@ fn Kernel.dispatch(edit self, thread: ThreadId) {
     @ledger.holds.at(hold).cycles == (old @ledger).holds.at(hold).cycles + @workload.get(:switch)
   }
 
-  if @last_run != thread { @spend(@switch_tag(thread), @workload.get(:switch)) }
+  if @last_run != thread {
+    @spend(@switch_tag(thread), @workload.get(:switch), on_processor: none)
+  }
+
   @threads[thread].was_preempted = false
   @running = thread
   @last_run = thread
@@ -312,6 +320,7 @@ fn Kernel.run_thread(edit self, thread: ThreadId) {
   }
 
   if @timeline.next_time() is some(time) { burst = min(burst, time - @now()) }
+  @turn_left -= min(burst, @turn_left)
   @work(thread, burst)
   if burst == needed { @finish_step(thread) }
 }
@@ -323,9 +332,8 @@ inline fn Kernel.work(edit self, thread: ThreadId, cycles: Cycles) {
   claim if succeeds { keeps_count(old self, self) }
   claim if succeeds { keeps_books(old self, self) }
 
-  @spend(@threads[thread].inbox.first().tag, cycles)
+  @spend(@threads[thread].inbox.first().tag, cycles, on_processor: thread)
   @threads[thread].spent += cycles
-  @turn_left -= min(cycles, @turn_left)
   prove every meter: Meter {
     in_thread(@workload, @threads[thread], meter)
         - in_thread(@workload, (old self).threads[thread], meter)
@@ -340,7 +348,7 @@ fn Kernel.preempt(edit self, thread: ThreadId, needed: Cycles) {
   claim if succeeds { keeps_books(old self, self) }
   claim if succeeds { @tracks_holds() and @running is none }
 
-  @spend(@overhead_tag(:timer), @workload.get(:timer))
+  @spend(@overhead_tag(:timer), @workload.get(:timer), on_processor: thread)
   @threads[thread].was_preempted = true
   @threads[thread].stops += 1
   @running = none
@@ -349,11 +357,11 @@ fn Kernel.preempt(edit self, thread: ThreadId, needed: Cycles) {
 
 // Spends cycles under a tag. The bill by process gives them to whichever thread is on the
 // processor, even if it was only interrupted.
-inline fn Kernel.spend(edit self, tag: Tag, cycles: Cycles) {
+inline fn Kernel.spend(edit self, tag: Tag, cycles: Cycles, on_processor: ThreadId?) {
   proved require tag is not :charge(_, :interrupt | :flush)
 
   @ledger.set_process(
-    if @running is some(thread) { @threads[thread].process } else { @own_process }
+    if on_processor is some(thread) { @threads[thread].process } else { @own_process }
   )
   @ledger.set_tag(tag)
   @ledger.spend(cycles)

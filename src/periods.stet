@@ -101,7 +101,7 @@ pub fn Periods.new(length: Count, max_rows: Size) -> Periods { Periods { length,
 fn Periods.number_at(self, time: Cycles) -> Count { time / @length + 1 }
 
 // How many cycles are left in that period.
-fn Periods.time_to_close(self, time: Cycles) -> Count { @length - time % @length }
+fn Periods.cycles_left_at(self, time: Cycles) -> Count { @length - time % @length }
 
 pub fn Periods.held(self) -> Cycles { @list.last()?.held else 0 }
 
@@ -142,7 +142,7 @@ pub fn Periods.spend(edit self, start: Cycles, end: Cycles, debit: Debit?, has_e
     invariant start <= time <= end and @length == old @length and @max_rows == old @max_rows
     invariant charges_as_spent(old self, self, start, time, debit, has_exited)
 
-    cycles = min(end - time, @time_to_close(time))
+    cycles = min(end - time, @cycles_left_at(time))
     @hold(@number_at(time), cycles)
     if debit is some(known) {
       @charge(known, cycles, if has_exited { cycles } else { 0 })

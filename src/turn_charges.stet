@@ -7,24 +7,19 @@ fn Kernel.turn_cycles(self) -> i128 {
   i128(@workload.get(:switch)) + @workload.get(:quantum) + @workload.get(:timer)
 }
 
-// Charges for whole turns of a thread that's in the ready queue.
+// Charges for whole turns of a thread that's ready. Another may be running by now.
 fn Kernel.charge_turns(edit self, thread: ThreadId, turns: Count) {
   proved require @is_in_order(), @tracks_holds()
   claim if succeeds { keeps_count(old self, self) }
   claim if succeeds { keeps_books(old self, self) }
   claim if succeeds { @tracks_holds() }
 
-  (running, turn_left) = (@running, @turn_left)
-
   // The timer ends each of these turns, so only the first switch can be a tenant's.
-  @running = none
-  @spend(@switch_tag(thread), @workload.get(:switch))
-  @spend(@overhead_tag(:switch), (turns - 1) * @workload.get(:switch))
-  @running = thread
+  @spend(@switch_tag(thread), @workload.get(:switch), on_processor: none)
+  @spend(@overhead_tag(:switch), (turns - 1) * @workload.get(:switch), on_processor: none)
   @work(thread, turns * @workload.get(:quantum))
-  @spend(@overhead_tag(:timer), turns * @workload.get(:timer))
+  @spend(@overhead_tag(:timer), turns * @workload.get(:timer), on_processor: thread)
   @threads[thread].was_preempted = true
-  (@running, @turn_left) = (running, turn_left)
 }
 
 // Moves the kernel's clock past a group's turns, and leaves the ledger's behind.
