@@ -23,7 +23,7 @@ spec fn charged(workload: Workload, accounts: [Account], batches: [Batch], meter
 
   if meter.tenant >= workload.tenants.size { return 0 }
   account = accounts.get(meter.tenant) else return 0
-  if meter.activity is :own { account.own } else { account.served }
+  if meter.activity is :own { account.charges.own } else { account.charges.served }
 }
 
 // The overhead's containers come first, and are no tenant's. Then come the processes' and the

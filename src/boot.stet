@@ -53,7 +53,8 @@ fn Kernel.new(workload: Workload, take periods: Periods?) -> Kernel {
 
   var books = Ledger.new(periods), overhead = List<ContainerId>()
   for done, name in workload.tenants {
-    invariant books.accounts.size == done and every account in books.accounts { account.total == 0 }
+    invariant books.accounts.size == done
+      and every account in books.accounts { account.charges.total == 0 }
 
     _ = books.add_account(name, :tenant)
   }

@@ -1,6 +1,7 @@
 // What each tenant's work comes to, read from the workload alone: there are no tags, threads or
 // clock here. The kernel is proved to charge by exactly these amounts.
-import ./ledger { Account, Activity, Ledger, weight_of }
+import ./charges { Activity }
+import ./ledger { Account, Ledger, weight_of }
 import ./workload { PortNumber, Process, ScriptId, Setting, Step, Traffic, Workload }
 
 // One tenant's use of one thing. Its own work and its time in servers are counted in cycles.
@@ -15,8 +16,8 @@ pub spec fn charges_what_is_caused(workload: Workload, accounts: [Account]) -> B
     accounts.get(tenant) is some(account)
       and account.name == name
       and account.payer is :tenant
-      and account.own == demand(workload, Meter { tenant, activity: :own })
-      and account.served == demand(workload, Meter { tenant, activity: :served })
+      and account.charges.own == demand(workload, Meter { tenant, activity: :own })
+      and account.charges.served == demand(workload, Meter { tenant, activity: :served })
   }
 }
 

@@ -1,6 +1,7 @@
 // Prices each period's charges, and prints them as rows for a spreadsheet.
+import ./charges { Charges, Column }
 import ./ledger { Account, Ledger }
-import ./periods { Charges, Column, Period, closing_rows }
+import ./periods { Period, closing_rows }
 import ./split { Cycles }
 import ./workload { Cents, Count, Price, TenantId, Workload }
 
@@ -23,7 +24,7 @@ pub type Invoices {
   claim every tenant, account in @accounts {
     every column: Column {
       cycles_in(@list, tenant, column)
-        == if account.payer is :tenant { account.cycles_in(column) } else { 0 }
+        == if account.payer is :tenant { account.charges.cycles_in(column) } else { 0 }
     }
   }
 
@@ -69,7 +70,7 @@ pub spec fn is_priced_by(list: [Invoice], terms: [Terms]) -> Bool {
 pub spec fn is_invoiced_in_full(list: [Invoice], accounts: [Account], terms: [Terms]) -> Bool {
   every tenant, own in terms {
     if accounts.get(tenant) is some(account) and account.payer is :tenant {
-      cents_in(list, tenant) == cost_of(account.total, own.price)
+      cents_in(list, tenant) == cost_of(account.charges.total, own.price)
     }
   }
 }
@@ -93,7 +94,9 @@ spec fn amount_due(cycles: Int, cents: Int, terms: Terms, total: Int) -> Int {
   if owed < terms.minimum and cycles != total { 0 } else { owed }
 }
 
-spec fn total_of(accounts: [Account], tenant: Int) -> Int { accounts.get(tenant)?.total else 0 }
+spec fn total_of(accounts: [Account], tenant: Int) -> Int {
+  accounts.get(tenant)?.charges.total else 0
+}
 
 spec fn cost_of(cycles: Int, price: Price) -> Int { cycles * price.cents / price.per }
 
@@ -230,7 +233,7 @@ fn invoice_for(
     owed = cost - tabs[tenant].cents
 
     // Anything that was put off at a tenant's last row would never be invoiced.
-    is_last_row = cycles == accounts[tenant].total
+    is_last_row = cycles == accounts[tenant].charges.total
     amount = if owed >= minimum or is_last_row { owed } else { 0 }
     lines.push(Line { tenant, charges, amount })
     tabs[tenant] = Tab { cycles, cents: tabs[tenant].cents + amount }

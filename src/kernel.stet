@@ -271,7 +271,8 @@ fn Kernel.dispatch(edit self, thread: ThreadId) {
       is_cause = (old self).cause_of_switch(thread) is some(:charge(container, _))
         and tenant_of(@workload, Int(container)) == tenant
       is_charged_for(:switch, was, now)
-        and now.switches - was.switches == if is_cause { @workload.get(:switch) } else { 0 }
+        and now.charges.switches - was.charges.switches
+          == if is_cause { @workload.get(:switch) } else { 0 }
     }
   }
 

@@ -1,4 +1,5 @@
-import ./ledger { Account, ClockOverflow }
+import ./charges { Charges }
+import ./ledger { ClockOverflow }
 import ./lines { parse_lines }
 import ./periods { TooManyRows }
 
@@ -7,11 +8,12 @@ pub fn simulate_with(lines: Str) -> Statement {
   run(parse_lines("set switch 10\ntenant ann\ntenant bob\n{lines}"))
 }
 
-pub fn account_in(bill: Statement, name: Str) -> Account {
-  bill.accounts.first_where(account => account.name == name) else panic("no account {name}")
+pub fn account_in(bill: Statement, name: Str) -> Charges {
+  bill.accounts.first_where(account => account.name == name)?.charges
+    else panic("no account {name}")
 }
 
-fn Statement.account(self, name: Str) -> Account { account_in(self, name) }
+fn Statement.account(self, name: Str) -> Charges { account_in(self, name) }
 
 fn Statement.time_of(self, name: Str) -> Int {
   @processes.first_where(process => process.name == name)?.cycles else panic("no process {name}")
@@ -204,11 +206,12 @@ test "an interrupt's time is charged to nobody until the driver has had its turn
 
   // The handler runs from 300 to 320, the bystander until 1020, and the driver until 1025.
   while kernel.ledger.now < 1020 { _ = kernel.advance() }
-  expect kernel.ledger.accounts[0].total == 0 and kernel.ledger.accounts[1].total == 1000
+  expect kernel.ledger.accounts[0].charges.total == 0
+    and kernel.ledger.accounts[1].charges.total == 1000
   expect kernel.ledger.holds.values.map(hold => Int(hold.cycles)) == [20]
 
   while kernel.ledger.now < 1025 { _ = kernel.advance() }
-  expect kernel.ledger.accounts[0].total == 25 and kernel.ledger.holds.size() == 0
+  expect kernel.ledger.accounts[0].charges.total == 25 and kernel.ledger.holds.size() == 0
 }
 
 test "a server's read is charged to its requester, even one that has exited" {

@@ -1,7 +1,8 @@
 // The machine's clock, and the books in which each of its busy cycles is entered twice: once by
 // the billing tag that's current, and once by the process that's on the processor.
 import idmap { IdMap }
-import ./periods { Column, Debit, Periods, charges_as_spent }
+import ./charges { Activity, Charges, Column }
+import ./periods { Debit, Periods, charges_as_spent }
 import ./split { Cycles, Weight, is_proportional, split }
 
 pub type AccountId = index of Ledger.accounts
@@ -9,36 +10,17 @@ pub type ContainerId = index of Ledger.containers
 pub type ProcessId = index of Ledger.processes
 pub type HoldId = idmap.Id<Hold>
 
-pub type Activity = own | served | switch | interrupt | flush
-
 pub type Payer = tenant | overhead
 
 // What one tenant, or one kind of overhead, has been charged.
 pub type Account {
   pub readonly name: Text,
   pub readonly payer: Payer,
-  pub readonly total: Cycles = 0,
-  pub readonly own: Cycles = 0,
-  pub readonly served: Cycles = 0,
-  pub readonly switches: Cycles = 0,
-  pub readonly interrupts: Cycles = 0,
-  pub readonly flushes: Cycles = 0,
-  pub readonly after_exit: Cycles = 0,  // The part of the total whose requester had exited.
+  pub readonly charges: Charges = Charges {},
 }
-  claim @total == @own + @served + @switches + @interrupts + @flushes
-  claim @after_exit <= @total
-
-pub spec fn Account.cycles_in(self, column: Column) -> Int {
-  match column {
-    :activity(:own) => @own
-    :activity(:served) => @served
-    :activity(:switch) => @switches
-    :activity(:interrupt) => @interrupts
-    :activity(:flush) => @flushes
-    :total => @total
-    :after_exit => @after_exit
-  }
-}
+  claim @charges.total
+    == @charges.own + @charges.served + @charges.switches + @charges.interrupts + @charges.flushes
+  claim @charges.after_exit <= @charges.total
 
 // The time that a process has had on the processor. A shared process is billed to nobody.
 pub data ProcessTime { name: Text, billed_to: AccountId?, cycles: Cycles = 0 }
@@ -77,7 +59,7 @@ pub type Ledger {
   pub readonly batches: ProofOnly<List<Batch>> = proof_only([]),
 }
   // Every busy cycle is in exactly one account or hold, and on exactly one process's bill.
-  claim @accounts.sum(account => account.total) + @holds.values.sum(hold => hold.cycles)
+  claim @accounts.sum(account => account.charges.total) + @holds.values.sum(hold => hold.cycles)
     == @now - @idle
   claim @processes.sum(process => process.cycles) == @now - @idle
 
@@ -105,7 +87,7 @@ spec fn has_same_charges(periods: Periods, accounts: [Account]) -> Bool {
   every at: Int, column: Column {
     periods.charged(at, column)
       == if accounts.get(at) is some(account) and account.payer is :tenant {
-        account.cycles_in(column)
+        account.charges.cycles_in(column)
       } else {
         0
       }
@@ -215,7 +197,7 @@ pub inline fn Ledger.spend(edit self, cycles: Cycles) {
   // The container's account pays for all of it, and no other pays anything.
   claim if succeeds and old @tag is some(:charge(container, _)) {
     every i in 0..@accounts.size {
-      @accounts[i].total - (old @accounts)[i].total
+      @accounts[i].charges.total - (old @accounts)[i].charges.total
         == if i == Int((old self).containers[container].account) { cycles } else { 0 }
     }
   }
@@ -224,8 +206,12 @@ pub inline fn Ledger.spend(edit self, cycles: Cycles) {
   claim if succeeds and old @tag is some(:charge(container, activity)) {
     identical(@holds, old @holds) and every i, was in old @accounts {
       is_charged_for(activity, was, @accounts[i])
-        and @accounts[i].after_exit - was.after_exit
-          == if @containers[container].has_exited { @accounts[i].total - was.total } else { 0 }
+        and @accounts[i].charges.after_exit - was.charges.after_exit
+          == if @containers[container].has_exited {
+            @accounts[i].charges.total - was.charges.total
+          } else {
+            0
+          }
     }
   }
 
@@ -285,7 +271,8 @@ fn enter(
   match tag {
     :charge(id, activity) => {
       container = containers[Int(id)]
-      accounts[Int(container.account)].add_for(container, activity, cycles)
+      after_exit = if container.has_exited { cycles } else { 0 }
+      accounts[Int(container.account)].charges.add(activity, cycles, after_exit)
     }
     :hold(hold) => holds.at(hold).cycles += cycles
   }
@@ -316,11 +303,11 @@ pub spec fn keeps_other_holds(was: IdMap<Hold>, now: IdMap<Hold>, changed: HoldI
 pub spec fn is_charged_for(activity: Activity, was: Account, now: Account) -> Bool {
   now.name == was.name
     and now.payer == was.payer
-    and (activity is :own or now.own == was.own)
-    and (activity is :served or now.served == was.served)
-    and (activity is :switch or now.switches == was.switches)
-    and (activity is :interrupt or now.interrupts == was.interrupts)
-    and (activity is :flush or now.flushes == was.flushes)
+    and (activity is :own or now.charges.own == was.charges.own)
+    and (activity is :served or now.charges.served == was.charges.served)
+    and (activity is :switch or now.charges.switches == was.charges.switches)
+    and (activity is :interrupt or now.charges.interrupts == was.charges.interrupts)
+    and (activity is :flush or now.charges.flushes == was.charges.flushes)
 }
 
 // The weight that an account's containers have contributed.
@@ -354,13 +341,13 @@ pub fn Ledger.settle(edit self, hold: HoldId, activity: Activity, contributions:
   claim every i, was in old @accounts { is_charged_for(activity, was, @accounts[i]) }
 
   // Between them, the accounts pay exactly what was held.
-  claim @accounts.sum(account => account.total)
-    == (old @accounts).sum(account => account.total) + (old @holds).at(hold).cycles
+  claim @accounts.sum(account => account.charges.total)
+    == (old @accounts).sum(account => account.charges.total) + (old @holds).at(hold).cycles
 
   // Each account pays for its own part of the batch, and one that had no part pays nothing.
   claim every i in 0..@accounts.size {
     is_proportional(
-      @accounts[i].total - (old @accounts)[i].total,
+      @accounts[i].charges.total - (old @accounts)[i].charges.total,
       (old @holds).at(hold).cycles,
       weight_of(i, contributions, old @containers),
       contributions.sum(each => each.weight),
@@ -416,13 +403,14 @@ pub fn Ledger.settle(edit self, hold: HoldId, activity: Activity, contributions:
     invariant every i, was in old @accounts { is_charged_for(activity, was, @accounts[i]) }
     invariant every at in 0..stakes.size {
       if 0 <= stakes[at].key < @accounts.size {
-        @accounts[stakes[at].key].total - (old @accounts)[stakes[at].key].total
+        @accounts[stakes[at].key].charges.total - (old @accounts)[stakes[at].key].charges.total
           == if at < done { shares[at] } else { 0 }
       }
     }
 
     invariant every i in 0..@accounts.size {
-      @accounts[i].total == (old @accounts)[i].total or any at in 0..done { stakes[at].key == i }
+      @accounts[i].charges.total == (old @accounts)[i].charges.total
+        or any at in 0..done { stakes[at].key == i }
     }
 
     after_exit = Int(i128(shares[done]) * stake.value.exited / stake.value.weight)
@@ -451,7 +439,7 @@ fn release(
 ) {
   proved require after_exit <= share
 
-  accounts[account].add(activity, share, after_exit)
+  accounts[account].charges.add(activity, share, after_exit)
   if edit periods is some(kept) {
     kept.charge(debit_to(accounts, account, activity), share, after_exit)
   }
@@ -481,22 +469,4 @@ fn stakes_in(contributions: [Contribution], containers: [Container]) -> Map<Int,
   }
 
   stakes
-}
-
-fn Account.add_for(edit self, container: Container, activity: Activity, cycles: Cycles) {
-  @add(activity, cycles, after_exit: if container.has_exited { cycles } else { 0 })
-}
-
-fn Account.add(edit self, activity: Activity, cycles: Cycles, after_exit: Cycles) {
-  proved require after_exit <= cycles
-
-  @total += cycles
-  @after_exit += after_exit
-  match activity {
-    :own => @own += cycles
-    :served => @served += cycles
-    :switch => @switches += cycles
-    :interrupt => @interrupts += cycles
-    :flush => @flushes += cycles
-  }
 }

@@ -1,4 +1,4 @@
-import ./periods { Charges, Period }
+import ./periods { Period }
 
 // Two tenants, of which the first has two containers.
 data Books { ledger: Ledger, ann: ContainerId, ann_again: ContainerId, bob: ContainerId }
@@ -14,14 +14,14 @@ fn open_books(take periods: Periods? = none) -> Books {
   Books { ledger, ann, ann_again, bob }
 }
 
-fn blank(name: Str) -> Account { Account { name, payer: :tenant } }
+fn tenant(name: Str, charges: Charges) -> Account { Account { name, payer: :tenant, charges } }
 
 fn Ledger.spend_as(edit self, tag: Tag, cycles: Cycles) {
   @set_tag(tag)
   @spend(cycles)
 }
 
-fn Ledger.totals(self) -> List<Int> { @accounts.map(account => Int(account.total)) }
+fn Ledger.totals(self) -> List<Int> { @accounts.map(account => Int(account.charges.total)) }
 
 test "the tag decides who is charged, and the process doesn't" {
   var books = open_books()
@@ -29,8 +29,8 @@ test "the tag decides who is charged, and the process doesn't" {
   books.ledger.spend_as(:charge(books.bob, :served), 200)
   books.ledger.spend_as(:charge(books.ann_again, :served), 3)
   expect books.ledger.accounts == [
-    Account { ..blank("ann"), total: 13, own: 10, served: 3 },
-    Account { ..blank("bob"), total: 200, served: 200 },
+    tenant("ann", Charges { total: 13, own: 10, served: 3 }),
+    tenant("bob", Charges { total: 200, served: 200 }),
   ]
   expect books.ledger.processes[0].cycles == 213
 }
@@ -42,7 +42,7 @@ test "a container is still charged after its requester exits" {
   books.ledger.spend_as(:charge(books.ann, :served), 5)
   books.ledger.spend_as(:charge(books.ann_again, :served), 1)
   expect books.ledger.accounts[0]
-    == Account { ..blank("ann"), total: 16, own: 10, served: 6, after_exit: 5 }
+    == tenant("ann", Charges { total: 16, own: 10, served: 6, after_exit: 5 })
 }
 
 test "idle time is charged to nobody" {
@@ -79,7 +79,7 @@ test "held cycles are charged only when they're settled, in any order" {
   expect books.ledger.totals() == [400, 0]
 
   books.ledger.settle(first, :interrupt, [part(books.bob, 1)])
-  expect books.ledger.accounts[1] == Account { ..blank("bob"), total: 35, interrupts: 35 }
+  expect books.ledger.accounts[1] == tenant("bob", Charges { total: 35, interrupts: 35 })
   expect books.ledger.holds.size() == 0
 }
 
@@ -106,8 +106,8 @@ test "a batch is charged to a requester that exits while it's held" {
     part(books.ann_again, 2),
   ])
   expect books.ledger.accounts == [
-    Account { ..blank("ann"), total: 75, flushes: 75, after_exit: 25 },
-    Account { ..blank("bob"), total: 25, flushes: 25 },
+    tenant("ann", Charges { total: 75, flushes: 75, after_exit: 25 }),
+    tenant("bob", Charges { total: 25, flushes: 25 }),
   ]
 }
 
@@ -124,7 +124,7 @@ test "changing tags doesn't slow down as the books grow" {
     for tag in tags { books.ledger.spend_as(tag, 1) }
   }
 
-  expect books.ledger.now == 1_000_000 and books.ledger.accounts.last()?.total == 5
+  expect books.ledger.now == 1_000_000 and books.ledger.accounts.last()?.charges.total == 5
 }
 
 fn Books.periods(self) -> List<Period> { @ledger.periods?.list else [] }

@@ -143,7 +143,7 @@ test "work that's a trillion times as long is billed in full, and promptly" (see
 fn charges_with_work_times(workload: Workload, times: Size) -> List<Int> {
   accounts = kernel.run(with_work_times(workload, times)).accounts
   tenants = accounts.filter(account => account.payer is :tenant)
-  tenants.map(account => Int(account.own) + account.served)
+  tenants.map(account => Int(account.charges.own) + account.charges.served)
 }
 
 fn with_work_times(take workload: Workload, times: Size) -> Workload {
@@ -166,13 +166,13 @@ test "long work's invoices add up to its statement, promptly" (seed: u32, period
   for tenant in 0..workload.tenants.size {
     mine = invoices.flat_map(invoice => invoice.lines.filter(line => line.tenant == tenant))
     account = statement.accounts[tenant]
-    expect mine.sum(line => line.charges.own) == account.own
-    expect mine.sum(line => line.charges.served) == account.served
-    expect mine.sum(line => line.charges.switches) == account.switches
-    expect mine.sum(line => line.charges.interrupts) == account.interrupts
-    expect mine.sum(line => line.charges.flushes) == account.flushes
-    expect mine.sum(line => line.charges.total) == account.total
-    expect mine.sum(line => line.charges.after_exit) == account.after_exit
+    expect mine.sum(line => line.charges.own) == account.charges.own
+    expect mine.sum(line => line.charges.served) == account.charges.served
+    expect mine.sum(line => line.charges.switches) == account.charges.switches
+    expect mine.sum(line => line.charges.interrupts) == account.charges.interrupts
+    expect mine.sum(line => line.charges.flushes) == account.charges.flushes
+    expect mine.sum(line => line.charges.total) == account.charges.total
+    expect mine.sum(line => line.charges.after_exit) == account.charges.after_exit
   }
 }
 

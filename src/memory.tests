@@ -16,7 +16,7 @@ fn served_within(bytes: Int, most: Size, lines: Str) -> Int {
   var workload = parse_lines("tenant a\n{lines}")
   workload.max_unfinished = most
   limits = tasks.Limits { memory: fixed_bytes + bytes * most }
-  tasks.isolated(limits, () => kernel.run(workload).accounts[0].served)
+  tasks.isolated(limits, () => kernel.run(workload).accounts[0].charges.served)
 }
 
 test "bursts that are finished take no memory" {

@@ -1,19 +1,9 @@
 // The ledger's cycles, by billing period. A period begins with its first busy cycle, and stays the
 // latest until another begins. So a batch that's settled exactly at a close is in the closing one.
-import ./ledger { Activity, Payer }
+import ./charges { Activity, Charges, Column }
+import ./ledger { Payer }
 import ./split { Cycles }
 import ./workload { Count }
-
-// What one tenant was charged in one period.
-pub data Charges {
-  own: Cycles = 0,
-  served: Cycles = 0,
-  switches: Cycles = 0,
-  interrupts: Cycles = 0,
-  flushes: Cycles = 0,
-  total: Cycles = 0,
-  after_exit: Cycles = 0,
-}
 
 pub data Period {
   number: Count,
@@ -43,21 +33,6 @@ pub type Periods {
   }
 
   claim @rows == @list.sum(period => closing_rows + period.tenants.size)
-
-// A column of a tenant's row, or of its line in the statement.
-pub type Column = activity(Activity) | total | after_exit
-
-pub spec fn Charges.cycles_in(self, column: Column) -> Int {
-  match column {
-    :activity(:own) => @own
-    :activity(:served) => @served
-    :activity(:switch) => @switches
-    :activity(:interrupt) => @interrupts
-    :activity(:flush) => @flushes
-    :total => @total
-    :after_exit => @after_exit
-  }
-}
 
 pub spec fn Period.tenant_total(self) -> Int { @tenants.entry_list().sum(each => each.value.total) }
 
@@ -211,17 +186,5 @@ pub fn Periods.charge(edit self, debit: Debit, cycles: Cycles, after_exit: Cycle
       edit charges = period.tenants.get_or_insert(debit.account, Charges {})
       charges.add(debit.activity, cycles, after_exit)
     }
-  }
-}
-
-fn Charges.add(edit self, activity: Activity, cycles: Cycles, after_exit: Cycles) {
-  @total += cycles
-  @after_exit += after_exit
-  match activity {
-    :own => @own += cycles
-    :served => @served += cycles
-    :switch => @switches += cycles
-    :interrupt => @interrupts += cycles
-    :flush => @flushes += cycles
   }
 }

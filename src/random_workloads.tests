@@ -14,14 +14,14 @@ import ./workload { Setting, TenantId, Workload }
 pub fn bills_in(statement: Statement) -> Bills {
   var bills = Bills { busy: statement.busy, idle: statement.idle }
   for account in statement.accounts {
-    if account.total == 0 and account.after_exit == 0 { continue }
+    if account.charges.total == 0 and account.charges.after_exit == 0 { continue }
     bills.by_cause[account.name] = Charges {
-      own: account.own,
-      served: account.served,
-      switches: account.switches,
-      interrupts: account.interrupts,
-      flushes: account.flushes,
-      after_exit: account.after_exit,
+      own: account.charges.own,
+      served: account.charges.served,
+      switches: account.charges.switches,
+      interrupts: account.charges.interrupts,
+      flushes: account.charges.flushes,
+      after_exit: account.charges.after_exit,
     }
   }
 
@@ -108,11 +108,13 @@ test "neighbors don't change what a tenant pays for its processes and requests" 
       traffic: workload.traffic.filter(traffic => plan.ports.get(traffic.port)?.tenant == name),
     })
 
-    expect alone.accounts[tenant].own == together.accounts[tenant].own
-    expect alone.accounts[tenant].served == together.accounts[tenant].served
+    expect alone.accounts[tenant].charges.own == together.accounts[tenant].charges.own
+    expect alone.accounts[tenant].charges.served == together.accounts[tenant].charges.served
 
     // And a tenant that runs nothing pays nothing.
-    for other in 0..plan.tenants.size { expect other == tenant or alone.accounts[other].total == 0 }
+    for other in 0..plan.tenants.size {
+      expect other == tenant or alone.accounts[other].charges.total == 0
+    }
   }
 }
 
@@ -122,7 +124,7 @@ test "with no timer and no stray packets, tenants pay for every busy cycle" (see
   workload.settings[Int(Setting.quantum)] = Int.max_value()
   workload.traffic.retain(traffic => plan.ports.has(traffic.port))
   bill = kernel.run(workload)
-  expect bill.accounts[..plan.tenants.size].sum(account => account.total) == bill.busy
+  expect bill.accounts[..plan.tenants.size].sum(account => account.charges.total) == bill.busy
 }
 
 test "exactly one switch is overhead for each timer interrupt" (seed: u32) {

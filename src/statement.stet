@@ -1,5 +1,6 @@
 // The final statement, which sets the charges by cause beside a simple bill by process.
 import unicode { Align }
+import ./charges { Charges }
 import ./ledger { Account, Ledger, ProcessTime }
 import ./split { Cycles }
 
@@ -10,7 +11,7 @@ pub type Statement {
   pub readonly idle: Cycles,
 }
   // Tenant charges plus declared overhead equal the busy cycles, and so does the bill by process.
-  claim @accounts.sum(account => account.total) == @busy
+  claim @accounts.sum(account => account.charges.total) == @busy
   claim @processes.sum(process => process.cycles) == @busy
 
 pub fn Statement.of(ledger: Ledger) -> Statement {
@@ -50,7 +51,7 @@ fn Statement.charge_rows(self) -> List<Row> {
 
   for account in @accounts {
     if account.payer is :tenant {
-      Account { own, served, switches, interrupts, flushes, total, after_exit, .. } = account
+      Charges { own, served, switches, interrupts, flushes, total, after_exit } = account.charges
       rows.push(
         row([account.name], [own, served, switches, interrupts, flushes, total, after_exit])
       )
@@ -63,7 +64,7 @@ fn Statement.charge_rows(self) -> List<Row> {
 fn Statement.overhead_rows(self) -> List<Row> {
   var rows: List<Row> = [["kind", "cycles"]]
   for account in @accounts {
-    if account.payer is :overhead { rows.push(row([account.name], [account.total])) }
+    if account.payer is :overhead { rows.push(row([account.name], [account.charges.total])) }
   }
 
   rows
@@ -111,17 +112,17 @@ fn Statement.comparisons(self) -> List<Comparison> {
   var overhead = Comparison { payer: "declared overhead", by_cause: 0, by_process: 0 }
   for at, account in @accounts {
     invariant lines.sum(line => line.by_cause) + overhead.by_cause
-      == @accounts[..at].sum(each => each.total)
+      == @accounts[..at].sum(each => each.charges.total)
     invariant lines.sum(line => line.by_process) + overhead.by_process == billed[..at].sum()
 
     match account.payer {
       :tenant => lines.push(Comparison {
         payer: account.name,
-        by_cause: account.total,
+        by_cause: account.charges.total,
         by_process: billed[at],
       })
       :overhead => {
-        overhead.by_cause += account.total
+        overhead.by_cause += account.charges.total
         overhead.by_process += billed[at]
       }
     }
