@@ -104,7 +104,7 @@ fn Kernel.run_quiet_laps(edit self) {
   laps = min(laps, times_below(@time_to_event(), lap_cycles))
   if @ledger.periods is some(periods) {
     // Each close takes a lap of single turns, so it could be long before the rows ran out.
-    periods.check_rows(@now(), Int(lap_cycles * laps) + @now())
+    periods.check_rows(more_periods: periods.begun_by(@now(), Int(lap_cycles * laps) + @now()))
 
     // The cycles below are spent out of order, so they all have to be in one period.
     laps = min(laps, times_below(@time_to_latest_close(), lap_cycles))

@@ -134,7 +134,10 @@ pub fn Invoices.of(ledger: Ledger, terms: [Terms]) -> Invoices {
   }
 
   periods = ledger.periods else panic("a ledger that's invoiced keeps its periods")
-  periods.check_rows(ledger.now, ledger.now)
+
+  // The run only checks before it spends, so its last charges may have added too many rows.
+  periods.check_rows()
+
   accounts = ledger.accounts
   var tabs = List.filled(terms.size, Tab {}), list = List<Invoice>()
   for done, period in periods.list {

@@ -80,16 +80,17 @@ fn Periods.cycles_left_at(self, time: Cycles) -> Count { @length - time % @lengt
 
 pub fn Periods.held(self) -> Cycles { @list.last()?.held else 0 }
 
-// Fails if there are too many rows, or will be once the machine has been busy from `start` to
-// `end`. A tenant's row only counts once it has been charged.
-pub fn Periods.check_rows(self, start: Cycles, end: Cycles) {
-  var new_periods = 0
-  if start < end {
-    first = @number_at(start)
-    new_periods = @number_at(end - 1) - first + Int(@list.last()?.number != first)
-  }
+// Fails if there are too many rows, or would be with some more periods. A tenant's row only counts
+// once it has been charged.
+pub fn Periods.check_rows(self, more_periods: Int = 0) {
+  if i128(more_periods) * closing_rows + @rows > @max_rows { fail TooManyRows { limit: @max_rows } }
+}
 
-  if i128(new_periods) * closing_rows + @rows > @max_rows { fail TooManyRows { limit: @max_rows } }
+// How many more periods there will be, once the machine has been busy from `start` to `end`.
+pub fn Periods.begun_by(self, start: Cycles, end: Cycles) -> Int {
+  if start >= end { return 0 }
+  first = @number_at(start)
+  @number_at(end - 1) - first + Int(@list.last()?.number != first)
 }
 
 // Enters a busy stretch, divided at each close. Its cycles stay held if there's no debit.
@@ -111,7 +112,7 @@ pub fn Periods.spend(edit self, start: Cycles, end: Cycles, debit: Debit?, has_e
     charges_as_spent(old self, self, start, end, debit, has_exited)
   }
 
-  @check_rows(start, end)
+  @check_rows(more_periods: @begun_by(start, end))
   var time = start
   while time < end {
     invariant start <= time <= end and @length == old @length and @max_rows == old @max_rows
