@@ -17,6 +17,8 @@ pub data Charges {
 pub fn Charges.add(edit self, activity: Activity, cycles: Cycles, after_exit: Cycles) {
   proved require after_exit <= cycles
 
+  claim never allocates
+
   @total += cycles
   @after_exit += after_exit
   match activity {

@@ -78,9 +78,7 @@ pub type Ledger {
   }
 
   // Only spending and settling change what an account has been charged.
-  claim every method except [spend, spend_by_period, settle] {
-    (old @accounts).is_prefix_of(@accounts)
-  }
+  claim every method except [spend, settle] { (old @accounts).is_prefix_of(@accounts) }
   claim every method except [settle] { @batches == old @batches }
 
 spec fn has_same_charges(periods: Periods, accounts: [Account]) -> Bool {
@@ -235,47 +233,32 @@ pub inline fn Ledger.spend(edit self, cycles: Cycles) {
 
   tag = @tag else panic("a tag is set before any work")
   process = @process else panic("a process is set before any work")
-  if @periods is not none { return @spend_by_period(tag, process, cycles) }
-  @now = @after(cycles)
-  @processes[process].cycles += cycles
-  enter(tag, cycles, @containers, edit @accounts, edit @holds)
-}
-
-// This is kept apart so that it doesn't slow down a run that has no periods.
-fn Ledger.spend_by_period(edit self, tag: Tag, process: ProcessId, cycles: Cycles) {
   end = @after(cycles)
-  edit periods = @periods else panic("the caller has seen them")
+
+  // The periods come first, since they may fail, and then nothing must have changed.
   match tag {
     :charge(id, activity) => {
       Container { account, has_exited } = @containers[id]
-      periods.spend(@now, end, debit_to(@accounts, Int(account), activity), has_exited)
+      if edit @periods is some(periods) {
+        periods.spend(@now, end, debit_to(@accounts, Int(account), activity), has_exited)
+      }
+
+      @accounts[account].charges.add(activity, cycles, if has_exited { cycles } else { 0 })
     }
-    :hold(_) => periods.spend(@now, end, debit: none, has_exited: false)
+    :hold(hold) => {
+      if edit @periods is some(periods) { periods.spend(@now, end, debit: none, has_exited: false) }
+      add_to_hold(edit @holds, hold, cycles)
+    }
   }
 
   @now = end
   @processes[process].cycles += cycles
-  enter(tag, cycles, @containers, edit @accounts, edit @holds)
 }
 
-// Puts cycles in a tag's account or hold.
-fn enter(
-  tag: Tag,
-  cycles: Cycles,
-  containers: [Container],
-  edit accounts: List<Account>,
-  edit holds: IdMap<Hold>,
-) {
+fn add_to_hold(edit holds: IdMap<Hold>, hold: HoldId, cycles: Cycles) {
   claim never allocates
 
-  match tag {
-    :charge(id, activity) => {
-      container = containers[Int(id)]
-      after_exit = if container.has_exited { cycles } else { 0 }
-      accounts[Int(container.account)].charges.add(activity, cycles, after_exit)
-    }
-    :hold(hold) => holds.at(hold).cycles += cycles
-  }
+  holds.at(hold).cycles += cycles
 }
 
 fn debit_to(accounts: [Account], account: Size, activity: Activity) -> Debit {
@@ -441,7 +424,7 @@ fn release(
 
   accounts[account].charges.add(activity, share, after_exit)
   if edit periods is some(kept) {
-    kept.charge(debit_to(accounts, account, activity), share, after_exit)
+    kept.release(debit_to(accounts, account, activity), share, after_exit)
   }
 }
 

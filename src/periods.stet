@@ -9,7 +9,7 @@ pub data Period {
   number: Count,
   tenants: Map<Size, Charges> = Map(),  // By account. Only those that were charged are here.
   overhead: Cycles = 0,
-  held: Cycles = 0,  // Spent by the period's end, and not yet charged.
+  held: Cycles = 0,  // Spent by the period's end, for batches that aren't yet settled.
   busy: Cycles = 0,
 }
 
@@ -93,7 +93,7 @@ pub fn Periods.begun_by(self, start: Cycles, end: Cycles) -> Int {
   @number_at(end - 1) - first + Int(@list.last()?.number != first)
 }
 
-// Enters a busy stretch, divided at each close. Its cycles stay held if there's no debit.
+// Enters a busy stretch, divided at each close. With no debit, its cycles are held for a batch.
 pub fn Periods.spend(edit self, start: Cycles, end: Cycles, debit: Debit?, has_exited: Bool) {
   proved require start <= end
 
@@ -119,11 +119,7 @@ pub fn Periods.spend(edit self, start: Cycles, end: Cycles, debit: Debit?, has_e
     invariant charges_as_spent(old self, self, start, time, debit, has_exited)
 
     cycles = min(end - time, @cycles_left_at(time))
-    @hold(@number_at(time), cycles)
-    if debit is some(known) {
-      @charge(known, cycles, if has_exited { cycles } else { 0 })
-    }
-
+    @enter(@number_at(time), debit, cycles, after_exit: if has_exited { cycles } else { 0 })
     time += cycles
   }
 }
@@ -147,11 +143,13 @@ pub spec fn charges_as_spent(
   }
 }
 
-fn Periods.hold(edit self, number: Count, cycles: Cycles) {
-  claim @list.last()?.number == number and @held() == (old self).held() + cycles
-  claim every last: Int, tenant: Int, column: Column {
-    @charged_through(last, tenant, column) == (old self).charged_through(last, tenant, column)
-  }
+// Enters cycles that are all spent in one period, which becomes the latest.
+fn Periods.enter(edit self, number: Count, debit: Debit?, cycles: Cycles, after_exit: Cycles) {
+  proved require after_exit <= cycles
+
+  claim @list.last()?.number == number
+    and @held() == (old self).held() + if debit is none { cycles } else { 0 }
+  claim charges_in_latest(old self, self, debit, cycles, after_exit)
 
   if @list.last()?.number != number {
     @list.push(Period { number, held: @held() })
@@ -160,31 +158,58 @@ fn Periods.hold(edit self, number: Count, cycles: Cycles) {
 
   edit period = @list[@list.size - 1]
   period.busy += cycles
-  period.held += cycles
+  match debit {
+    some(known) => period.charge(known, cycles, after_exit, edit @rows)
+    none => period.held += cycles
+  }
 }
 
-// Charges held cycles, in the latest period.
-pub fn Periods.charge(edit self, debit: Debit, cycles: Cycles, after_exit: Cycles) {
+// Charges a share of a batch's held cycles, in the latest period.
+pub fn Periods.release(edit self, debit: Debit, cycles: Cycles, after_exit: Cycles) {
   proved require after_exit <= cycles
 
   claim @list.last()?.number == old @list.last()?.number and @held() == (old self).held() - cycles
-  claim every last: Int, tenant: Int, column: Column {
-    @charged_through(last, tenant, column) - (old self).charged_through(last, tenant, column)
-      == if @list.last() is some(latest) and latest.number <= last {
-        debit.adds(tenant, column, cycles, after_exit)
+  claim charges_in_latest(old self, self, debit, cycles, after_exit)
+
+  if cycles == 0 { return }  // There may be no period yet.
+  edit period = @list[@list.size - 1]
+  period.held -= cycles
+  period.charge(debit, cycles, after_exit, edit @rows)
+}
+
+// Whether the only new charge is the debit's, if there is one, and is in the latest period.
+pub spec fn charges_in_latest(
+  was: Periods,
+  now: Periods,
+  debit: Debit?,
+  cycles: Int,
+  after_exit: Int,
+) -> Bool {
+  every last: Int, tenant: Int, column: Column {
+    now.charged_through(last, tenant, column) - was.charged_through(last, tenant, column)
+      == if debit is some(known) and now.list.last() is some(latest) and latest.number <= last {
+        known.adds(tenant, column, cycles, after_exit)
       } else {
         0
       }
   }
+}
+
+// A tenant's first charge in a period adds one to `rows`.
+fn Period.charge(edit self, debit: Debit, cycles: Cycles, after_exit: Cycles, edit rows: Size) {
+  proved require after_exit <= cycles
+
+  claim every tenant: Int, column: Column {
+    @charged(tenant, column) - (old self).charged(tenant, column)
+      == debit.adds(tenant, column, cycles, after_exit)
+  }
 
   if cycles == 0 { return }
-  edit period = @list[@list.size - 1]
-  period.held -= cycles
   match debit.payer {
-    :overhead => period.overhead += cycles
+    :overhead => @overhead += cycles
     :tenant => {
-      if not period.tenants.has(debit.account) { @rows += 1 }
-      edit charges = period.tenants.get_or_insert(debit.account, Charges {})
+      if not @tenants.has(debit.account) { rows += 1 }
+      edit charges = @tenants.get_or_insert(debit.account, Charges {})
       charges.add(debit.activity, cycles, after_exit)
     }
   }
