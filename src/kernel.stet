@@ -1,13 +1,14 @@
 // A simulated kernel with one processor. Its threads take turns, and each works through an inbox of
 // messages. Every message has a billing tag, which the thread takes on while it handles it.
-part audit, backlog, boot, devices, holds, identical_turns, turn_charges, writeback
+part kernel/audit, kernel/backlog, kernel/boot, kernel/devices, kernel/holds
+part kernel/identical_turns, kernel/turn_charges, kernel/writeback
 
 import sorted { SortedMap }
 import ./demand {
   Meter, charges_what_is_caused, cycles_of, demand, divides_by_what_is_caused, earliest_exit,
   packet_demand, process_demand, script_demand, steps_demand, steps_of, traffic_demand,
 }
-import ./group_tree { Group, GroupId, Groups, Waiting }
+import ./kernel/group_tree { Group, GroupId, Groups, Waiting }
 import ./invoices { Invoices, is_invoiced_in_full, is_priced_by, keeps_minimums, terms_in }
 import ./ledger {
   Account, AccountId, Batch, ClockOverflow, Container, ContainerId, Contribution, HoldId, Ledger,

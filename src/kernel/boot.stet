@@ -40,6 +40,15 @@ fn boot(workload: Workload, take periods: Periods? = none) -> Kernel {
   kernel
 }
 
+// Setting up only schedules events. No thread has a message yet, and nothing is held or unfinished.
+spec fn Kernel.has_not_started(self) -> Bool {
+  @ledger.holds.size() == 0
+    and @backlog() == 0
+    and @unfinished == 0
+    and spares_daemons(@workload, @timeline.events())
+    and every thread in @threads { thread.inbox.is_empty() and is_in_place(@workload, thread) }
+}
+
 // A kernel that has its accounts, and nothing to do yet.
 fn Kernel.new(workload: Workload, take periods: Periods?) -> Kernel {
   proved require if periods is some(given) { given.list.is_empty() }

@@ -1,7 +1,7 @@
 // Threads that are next to each other in the ready queue, and that are each in the middle of a long
 // step. A group is a balanced tree, so all its members can be given turns at once, and the one that
 // needs attention can be found in a few steps.
-import ./kernel { ThreadId }
+import ../kernel { ThreadId }
 
 pub type GroupId = index of Groups.nodes
 

@@ -45,14 +45,6 @@ spec fn spares_daemons(workload: Workload, events: [Event]) -> Bool {
   }
 }
 
-spec fn Kernel.has_not_started(self) -> Bool {
-  @ledger.holds.size() == 0
-    and @backlog() == 0
-    and @unfinished == 0
-    and spares_daemons(@workload, @timeline.events())
-    and every thread in @threads { thread.inbox.is_empty() and is_in_place(@workload, thread) }
-}
-
 spec fn Kernel.is_scheduled(self, id: ThreadId) -> Bool {
   @threads.get(Int(id)) is some(thread)
     and (thread.inbox.is_empty() or @running == id or @ready.items().has(:thread(id)))
