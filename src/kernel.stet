@@ -1,7 +1,7 @@
 // A simulated kernel with one processor. Its threads take turns, and each works through an inbox of
 // messages. Every message has a billing tag, which the thread takes on while it handles it.
 part kernel/audit, kernel/backlog, kernel/boot, kernel/devices, kernel/holds
-part kernel/identical_turns, kernel/turn_charges, kernel/writeback
+part kernel/identical_turns, kernel/messages, kernel/steps, kernel/turn_charges, kernel/writeback
 
 import sorted { SortedMap }
 import ./demand {
@@ -36,20 +36,6 @@ pub data Flood { limit: Size }
 type Daemon = driver | flusher
 
 pub type ThreadId = index of Kernel.threads
-
-type Message { tag: Tag, job: Job }
-  // A script runs for a known owner, and the kernel's own jobs run under a hold.
-  claim match @job {
-    :program(_, _) => @tag is :charge(_, :own)
-    :request(_, _) => @tag is :charge(_, :served)
-    :identify(_) | :flush(_, _) => @tag is :hold(_)
-  }
-
-type Job =
-  | program(ScriptId, rounds: Count)            // a process's whole life, which ends with its exit
-  | request(ScriptId, caller: ThreadId?)        // the caller, if there is one, is waiting for it
-  | identify(Cause)                             // for the driver, after an interrupt
-  | flush(writers: List<Contribution>, Cycles)  // for the flusher
 
 data Thread {
   process: ProcessId,
@@ -252,16 +238,6 @@ fn Kernel.admit(edit self) {
   @unfinished += 1
 }
 
-// A thread whose inbox isn't empty is already running, ready or waiting for something else.
-fn Kernel.post(edit self, thread: ThreadId, take message: Message) {
-  proved require @is_in_order()
-  claim queues(old self, self, backlog_of_job(message.job))
-  claim takes_on(old self, self, meter => in_message(@workload, message, meter))
-
-  if @threads[thread].inbox.is_empty() { @ready.push_back(:thread(thread)) }
-  @threads[thread].inbox.push(message)
-}
-
 // Puts a thread on the processor. Inlining this saves about 4% of the instructions for a call.
 inline fn Kernel.dispatch(edit self, thread: ThreadId) {
   proved require @is_in_order()
@@ -328,23 +304,6 @@ fn Kernel.run_thread(edit self, thread: ThreadId) {
   if burst == needed { @finish_step(thread) }
 }
 
-// Spends cycles on a thread's step, under the tag of the message that it's handling. Inlining this
-// and both `spend`s below it saves about 5% of a run's instructions.
-inline fn Kernel.work(edit self, thread: ThreadId, cycles: Cycles) {
-  proved require @is_in_order()
-  claim if succeeds { keeps_count(old self, self) }
-  claim if succeeds { keeps_books(old self, self) }
-
-  @spend(@threads[thread].inbox.first().tag, cycles, on_processor: thread)
-  @threads[thread].spent += cycles
-  prove every meter: Meter {
-    in_thread(@workload, @threads[thread], meter)
-        - in_thread(@workload, (old self).threads[thread], meter)
-      == progress(@workload, (old self).threads[thread], meter)
-        - progress(@workload, @threads[thread], meter)
-  }
-}
-
 fn Kernel.preempt(edit self, thread: ThreadId, needed: Cycles) {
   proved require @is_in_order(), @tracks_holds(), @running == thread
   claim if succeeds { keeps_count(old self, self) }
@@ -358,80 +317,6 @@ fn Kernel.preempt(edit self, thread: ThreadId, needed: Cycles) {
   @requeue(thread, needed)
 }
 
-// Spends cycles under a tag. The bill by process gives them to whichever thread is on the
-// processor, even if it was only interrupted.
-inline fn Kernel.spend(edit self, tag: Tag, cycles: Cycles, on_processor: ThreadId?) {
-  proved require tag is not :charge(_, :interrupt | :flush)
-
-  @ledger.set_process(
-    if on_processor is some(thread) { @threads[thread].process } else { @own_process }
-  )
-  @ledger.set_tag(tag)
-  @ledger.spend(cycles)
-}
-
-fn Kernel.overhead_tag(self, kind: Overhead) -> Tag { :charge(@overhead[Int(kind)], :own) }
-
-// Returns none once a thread is past its script's last step, or if its job has no script.
-inline fn Kernel.next_step(self, thread: ThreadId) -> Step? {
-  match @threads[thread].inbox.first().job {
-    :program(script, _) | :request(script, _) =>
-      @workload.scripts[script].get(@threads[thread].step)
-    :identify(_) | :flush(_, _) => none
-  }
-}
-
-fn Kernel.step_cost(self, thread: ThreadId) -> Cycles {
-  step = @next_step(thread) else return @cost_to_finish(@threads[thread].inbox.first().job)
-  match step {
-    :work(cycles) => cycles
-    :sleep(_) | :read_page | :write_pages(_) => 0
-    :call(_) | :send(_) => @workload.get(:message)
-  }
-}
-
-fn Kernel.cost_to_finish(self, job: Job) -> Cycles {
-  match job {
-    :program(_, _) | :request(_, _) => 0
-    :identify(cause) => @cost_to_identify(cause)
-    :flush(_, cycles) => cycles
-  }
-}
-
-// Carries out a step whose cycles have all been spent.
-fn Kernel.finish_step(edit self, thread: ThreadId) {
-  proved require @is_step_paid(thread)
-  proved require @is_in_order(), @tracks_holds(), @running == thread
-  claim if succeeds { keeps_count(old self, self) }
-  claim if succeeds { keeps_books(old self, self) }
-  claim if succeeds { @tracks_holds() }
-
-  step = @next_step(thread) else return @finish_job(thread)
-  requester = @requester(thread)
-  @move_on(thread)
-  @carry_out(step, thread, requester)
-}
-
-fn Kernel.carry_out(edit self, step: Step, thread: ThreadId, requester: ContainerId) {
-  proved require @is_in_order()
-  claim if succeeds { keeps_count(old self, self) }
-  claim if succeeds {
-    takes_on(old self, self, meter => in_step(@workload, step, requester, meter))
-  }
-
-  if step is :call(_) | :send(_) { @admit() }
-  match step {
-    :work(_) => {}
-    :sleep(cycles) => @schedule(@after(cycles), :wake(thread))
-    :call(request) => @send(request, requester, caller: thread)
-    :send(request) => @send(request, requester, caller: none)
-    :read_page => @start_disk(:page_read(thread, requester))
-    :write_pages(pages) => @write(requester, pages)
-  }
-
-  if step is :sleep(_) | :call(_) | :read_page { @running = none }
-}
-
 fn Kernel.schedule(edit self, time: Cycles, take event: Event) {
   claim queues(old self, self, backlog_of_event(event))
   claim every meter: Meter {
@@ -439,90 +324,4 @@ fn Kernel.schedule(edit self, time: Cycles, take event: Event) {
   }
 
   @timeline.add(time, event)
-}
-
-// The container that a thread's script is running for. In a server, it came with the request.
-fn Kernel.requester(self, thread: ThreadId) -> ContainerId {
-  container_in(@threads[thread].inbox.first().tag)
-}
-
-fn container_in(tag: Tag) -> ContainerId {
-  :charge(container, _) = tag else panic("a script runs for a known owner")
-  container
-}
-
-fn Kernel.send(edit self, request: Request, container: ContainerId, caller: ThreadId?) {
-  proved require @is_in_order()
-  claim queues(old self, self, 1)
-  claim takes_on(old self, self, meter => in_step(@workload, :send(request), container, meter))
-
-  message = Message { tag: :charge(container, :served), job: :request(request.script, caller) }
-  @post(@servers[Int(request.server)], message)
-}
-
-// Goes to the next step, or back to the first if a process has another round to run.
-fn Kernel.move_on(edit self, id: ThreadId) {
-  proved require @is_in_order(), @step_of(id) is not none, @is_step_paid(id)
-  claim keeps_count(old self, self)
-  claim if (old self).step_of(id) is some(step)
-      and (old self).message_of(id)?.tag is some(:charge(requester, _)) {
-    hands_over(old self, self, meter => in_step(@workload, step, requester, meter))
-  }
-
-  edit thread = @threads[id]
-  thread.step += 1
-  thread.spent = 0
-  thread.stops = 0
-  :program(script, rounds) = thread.inbox.first().job else return
-  if thread.step == @workload.scripts[script].size and thread.round + 1 < rounds {
-    thread.round += 1
-    thread.step = 0
-  }
-}
-
-fn Kernel.finish_job(edit self, id: ThreadId) {
-  proved require @is_step_paid(id), @step_of(id) is none
-  proved require @is_in_order(), @tracks_holds(), @running == id
-  claim if succeeds { keeps_count(old self, self) }
-  claim if succeeds { keeps_books(old self, self) }
-  claim if succeeds { @tracks_holds() }
-
-  message = @take_message(id)
-  match take message.job {
-    :program(_, _) => {
-      @catch_up_servers(container_in(message.tag))
-      @ledger.note_exit(container_in(message.tag))
-    }
-    :request(_, caller) => {
-      @unfinished -= 1
-      if caller is some(waiting) { @ready.push_back(:thread(waiting)) }
-    }
-    :identify(cause) => @identify(hold_in(message.tag), cause)
-    :flush(writers, _) => @finish_flush(hold_in(message.tag), writers)
-  }
-}
-
-// Removes the message that a thread has finished with.
-fn Kernel.take_message(edit self, id: ThreadId) -> Message {
-  proved require @is_step_paid(id), @step_of(id) is none
-  proved require @is_in_order()
-  claim queues(old self, self, -backlog_of_job(result.job))
-  claim hands_over(old self, self, meter => if result.tag is :hold(_) {
-    in_message(@workload, result, meter)
-  } else {
-    0
-  })
-
-  edit thread = @threads[id]
-  message = thread.inbox.pop() else panic("a running thread has a message")
-  (thread.round, thread.step, thread.spent, thread.stops) = (0, 0, 0, 0)
-  if thread.inbox.is_empty() { @running = none }
-  prove every meter: Meter { progress(@workload, @threads[id], meter) == 0 }
-  prove every meter: Meter {
-    in_thread(@workload, @threads[id], meter)
-      == in_thread(@workload, (old self).threads[id], meter)
-        - if message.tag is :hold(_) { in_message(@workload, message, meter) } else { 0 }
-  }
-
-  message
 }

@@ -132,8 +132,3 @@ fn Kernel.route_packet(edit self) -> ContainerId {
   @send(socket.request, socket.container, caller: none)
   socket.container
 }
-
-fn hold_in(tag: Tag) -> HoldId {
-  :hold(hold) = tag else panic("the kernel's own jobs run under a hold")
-  hold
-}
