@@ -1,6 +1,14 @@
-// Why the queues stay within their limit: the kernel's count of what's unfinished always equals the
-// packets, requests and flushes that are in them. Nothing here is compiled.
+// The limit on floods, and why the queues stay within it: the kernel's count of what's unfinished
+// always equals the packets, requests and flushes that are in them.
 part of kernel
+
+pub data Flood { limit: Size }
+
+// Counts a new packet, request or flush. Nothing is ever dropped, so a flood ends the run.
+fn Kernel.admit(edit self) {
+  if @unfinished >= @workload.max_unfinished { fail Flood { limit: @workload.max_unfinished } }
+  @unfinished += 1
+}
 
 spec fn Kernel.is_within_limit(self) -> Bool {
   @backlog() == @unfinished <= @workload.max_unfinished
