@@ -9,25 +9,24 @@ pub data InvalidLine { line_number: Int, message: Text }
 // What's wrong with the line that's being read.
 data Mistake { message: Text }
 
-const line_endings = ascii_set("\r\n")
-
-table Keyword | usage: Str {
-  set         | "set SETTING CYCLES"
-  tenant      | "tenant NAME"
-  process     | "process NAME of TENANT [at TIME] [repeat COUNT]"
-  server      | "server NAME"
-  on          | "on REQUEST"
-  port        | "port PORT of TENANT to SERVER.REQUEST"
-  packets     | "packets COUNT to PORT [at TIME] [every CYCLES]"
-  period      | "period CYCLES"
-  price       | "price CENTS per CYCLES [for TENANT]"
-  minimum     | "minimum CENTS [for TENANT]"
-  work        | "work CYCLES"
-  sleep       | "sleep CYCLES"
-  call        | "call SERVER.REQUEST"
-  send        | "send SERVER.REQUEST"
-  read        | "read"
-  write       | "write PAGES"
+// A top-level line ends the process or server above it, and any other belongs to that.
+table Keyword | is_top_level: Bool | usage: Str {
+  set         | true               | "set SETTING CYCLES"
+  tenant      | true               | "tenant NAME"
+  process     | true               | "process NAME of TENANT [at TIME] [repeat COUNT]"
+  server      | true               | "server NAME"
+  on          | false              | "on REQUEST"
+  port        | true               | "port PORT of TENANT to SERVER.REQUEST"
+  packets     | true               | "packets COUNT to PORT [at TIME] [every CYCLES]"
+  period      | true               | "period CYCLES"
+  price       | true               | "price CENTS per CYCLES [for TENANT]"
+  minimum     | true               | "minimum CENTS [for TENANT]"
+  work        | false              | "work CYCLES"
+  sleep       | false              | "sleep CYCLES"
+  call        | false              | "call SERVER.REQUEST"
+  send        | false              | "send SERVER.REQUEST"
+  read        | false              | "read"
+  write       | false              | "write PAGES"
 }
 
 type Parser {
@@ -54,21 +53,32 @@ pub fn parse(input: [u8]) -> Workload {
   }
 
   var parser = Parser {}, line_number = 0
-  text = input.strip_prefix("\u{feff}") else input
-  whole_lines = text[..(text.find_last_where(byte => byte is '\r' | '\n') else -1) + 1]
-  for line in whole_lines.replace("\r\n", "\n").split_in(line_endings) {
+  var rest = input.strip_prefix("\u{feff}") else input
+  spec last = rest.last()
+  while not rest.is_empty() {
+    invariant rest.last() == last or (rest.is_empty() and last is some('\r' | '\n'))
+
     line_number += 1
+    (line, after) = cut_line(rest) else {
+      message = "the line has no ending, so the workload may have been cut short"
+      fail InvalidLine { line_number, message }
+    }
+
     (code, _) = line.cut('#')
     parser.add_line(code) catch e { fail InvalidLine { line_number, message: e.message } }
-  }
-
-  // The loop's last line was an empty one, in the place of whatever follows the last line ending.
-  if whole_lines.size < text.size {
-    message = "the line has no ending, so the workload may have been cut short"
-    fail InvalidLine { line_number, message }
+    rest = after
   }
 
   parser.workload
+}
+
+const line_endings = ascii_set("\r\n")
+
+// Returns the first line and what follows its ending, or none if it has no ending. CR LF is one
+// ending.
+fn cut_line(text: [u8]) -> ([u8], [u8])? {
+  end = try text.find_in(line_endings)
+  (text[..end], text[end..].strip_prefix("\r\n") else text[end + 1..])
 }
 
 fn Parser.add_line(edit self, line: [u8]) {
@@ -76,10 +86,7 @@ fn Parser.add_line(edit self, line: [u8]) {
   words = text.words().list()
   first = words.first() else return
   keyword = Keyword.from_name(first) else fail mistake("unknown keyword '{first}'")
-  if keyword is :set | :tenant | :process | :server | :port | :packets | :period | :price
-      | :minimum {
-    @end_declaration()
-  }
+  if keyword.is_top_level { @end_declaration() }
 
   match (keyword, words[1..]) {
     (:set, [name, cycles]) => @change_setting(name, cycles)
