@@ -105,8 +105,8 @@ pub fn terms_in(workload: Workload) -> List<Terms> {
   var terms = List<Terms>()
   for at, tenant in workload.tenants {
     id = TenantId.at(workload.tenants, at)
-    price = workload.own_prices.get(id) else workload.general_price else fail NoPrice { tenant }
-    minimum = workload.own_minimums.get(id) else workload.general_minimum else 0
+    price = workload.prices.get(id) else fail NoPrice { tenant }
+    minimum = workload.minimums.get(id) else 0
     terms.push(Terms { price, minimum })
   }
 

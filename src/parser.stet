@@ -1,7 +1,7 @@
 // Reads a workload file, whose format is in README.md. Every name is declared before it's used.
 import ./workload {
-  Cents, Listener, PortNumber, Price, Process, Request, ScriptId, ServerId, Setting, Step, TenantId,
-  Traffic, Workload, asks_below, has_no_circle,
+  Listener, PerTenant, PortNumber, Price, Process, Request, ScriptId, ServerId, Setting, Step,
+  TenantId, Traffic, Workload, asks_below, has_no_circle,
 }
 
 pub data InvalidLine { line_number: Int, message: Text }
@@ -97,10 +97,14 @@ fn Parser.add_line(edit self, line: [u8]) {
     (:port, [port, "of", tenant, "to", request]) => @add_listener(port, tenant, request)
     (:packets, [count, "to", port, ..]) => @add_traffic(count, port, words[4..])
     (:period, [cycles]) => @set_period(cycles)
-    (:price, [cents, "per", cycles]) => @set_general_price(price_from(cents, cycles))
-    (:price, [cents, "per", cycles, "for", name]) => @set_own_price(name, price_from(cents, cycles))
-    (:minimum, [cents]) => @set_general_minimum(number(cents, least: 0))
-    (:minimum, [cents, "for", name]) => @set_own_minimum(name, number(cents, least: 0))
+    (:price, [cents, "per", cycles, ..]) => {
+      owner = name_after_for(keyword, words[4..])
+      set_once(keyword, edit @workload.prices, price_from(cents, cycles), owner, @tenants)
+    }
+    (:minimum, [cents, ..]) => {
+      owner = name_after_for(keyword, words[2..])
+      set_once(keyword, edit @workload.minimums, number(cents, least: 0), owner, @tenants)
+    }
     (:work, [cycles]) => @add_step(:work(number(cycles, least: 0)))
     (:sleep, [cycles]) => @add_step(:sleep(number(cycles, least: 0)))
     (:call, [name]) => @add_step(:call(@request_named(name)))
@@ -131,7 +135,7 @@ fn Parser.add_tenant(edit self, name: Str) {
 
 fn Parser.add_process(edit self, name: Str, owner: Str, options: [Str]) {
   check_name(name, is_taken: @process_names.has(name))
-  tenant = @tenant_named(owner)
+  tenant = tenant_named(owner, @tenants)
   (start, rounds) = option_values(:process, options, "at", "repeat")
   script = @begin_script()
   @process_names.add(name)
@@ -164,7 +168,7 @@ fn Parser.add_request(edit self, name: Str) {
 fn Parser.add_listener(edit self, word: Str, tenant: Str, request: Str) {
   port = port_number(word)
   if @workload.listeners.has(port) { fail mistake("port {port} already has an owner") }
-  listener = Listener { tenant: @tenant_named(tenant), request: @request_named(request) }
+  listener = Listener { tenant: tenant_named(tenant, @tenants), request: @request_named(request) }
   @workload.listeners[port] = listener
 }
 
@@ -183,26 +187,25 @@ fn Parser.set_period(edit self, cycles: Str) {
   @workload.period = number(cycles, least: 1)
 }
 
-fn Parser.set_general_price(edit self, price: Price) {
-  if @workload.general_price is not none { fail mistake("the general price is already set") }
-  @workload.general_price = price
-}
+// Sets a tenant's own price or minimum, or with no owner, the general one.
+fn set_once<T>(
+  keyword: Keyword,
+  edit values: PerTenant<T>,
+  take value: T,
+  owner: Str?,
+  tenants: Map<Text, TenantId>,
+) {
+  if owner is some(name) {
+    tenant = tenant_named(name, tenants)
+    if values.own.has(tenant) {
+      fail mistake("the {keyword.name} for '{name}' is already set")
+    }
 
-fn Parser.set_own_price(edit self, name: Str, price: Price) {
-  tenant = @tenant_named(name)
-  if @workload.own_prices.has(tenant) { fail mistake("the price for '{name}' is already set") }
-  @workload.own_prices[tenant] = price
-}
-
-fn Parser.set_general_minimum(edit self, minimum: Cents) {
-  if @workload.general_minimum is not none { fail mistake("the general minimum is already set") }
-  @workload.general_minimum = minimum
-}
-
-fn Parser.set_own_minimum(edit self, name: Str, minimum: Cents) {
-  tenant = @tenant_named(name)
-  if @workload.own_minimums.has(tenant) { fail mistake("the minimum for '{name}' is already set") }
-  @workload.own_minimums[tenant] = minimum
+    values.own[tenant] = value
+  } else {
+    if values.general is not none { fail mistake("the general {keyword.name} is already set") }
+    values.general = value
+  }
 }
 
 fn Parser.begin_script(edit self) -> ScriptId {
@@ -219,8 +222,8 @@ fn Parser.add_step(edit self, step: Step) {
   @workload.scripts[script].push(step)
 }
 
-fn Parser.tenant_named(self, name: Str) -> TenantId {
-  @tenants.get(name) else fail mistake("no tenant '{name}' is declared above")
+fn tenant_named(name: Str, tenants: Map<Text, TenantId>) -> TenantId {
+  tenants.get(name) else fail mistake("no tenant '{name}' is declared above")
 }
 
 // A server can only ask those that are declared above it. So requests can't go around in a circle,
@@ -239,6 +242,15 @@ fn option_values(keyword: Keyword, words: [Str], first: Str, second: Str) -> (Te
     [b, y] if b == second => (none, y)
     [a, x, b, y] if a == first and b == second => (x, y)
     [b, y, a, x] if a == first and b == second => (x, y)
+    else => fail misuse(keyword)
+  }
+}
+
+// Reads the `[for TENANT]` that ends a line.
+fn name_after_for(keyword: Keyword, words: [Str]) -> Str? {
+  match words {
+    [] => none
+    ["for", name] => name
     else => fail misuse(keyword)
   }
 }

@@ -133,8 +133,8 @@ test "a port has one owner, and packets may go to any port" {
 test "reads the period and the prices" {
   workload =
     parse_lines("price 0 per 1\ntenant a\ntenant for\nperiod 5_000\nprice 7 per 20 for for")
-  expect workload.period == 5000 and workload.general_price == Price { cents: 0, per: 1 }
-  expect workload.own_prices.map((tenant, price) => (Int(tenant), price))
+  expect workload.period == 5000 and workload.prices.general == Price { cents: 0, per: 1 }
+  expect workload.prices.own.map((tenant, price) => (Int(tenant), price))
     == [(1, Price { cents: 7, per: 20 })]
 }
 
@@ -162,8 +162,8 @@ test "a period or a price ends the declaration above it" {
 test "reads the minimums" {
   workload =
     parse_lines("tenant a\ntenant for\nminimum 0 for for\nminimum 9_223_372_036_854_775_807")
-  expect workload.general_minimum == Int.max_value()
-  expect workload.own_minimums.map((tenant, cents) => (Int(tenant), Int(cents))) == [(1, 0)]
+  expect workload.minimums.general == Int.max_value()
+  expect workload.minimums.own.map((tenant, cents) => (Int(tenant), Int(cents))) == [(1, 0)]
 }
 
 test "each minimum is given once at most, even if it's 0" {

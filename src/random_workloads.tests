@@ -9,7 +9,7 @@ import ./plain_kernel { Bills, Charges, journal_of, most_unfinished, run_plainly
 import ./plain_statement { plain_statement }
 import ./plans { longest_time, random_plan }
 import ./statement { Statement }
-import ./workload { Setting, TenantId, Workload }
+import ./workload { PerTenant, Setting, TenantId, Workload }
 
 pub fn bills_in(statement: Statement) -> Bills {
   var bills = Bills { busy: statement.busy, idle: statement.idle }
@@ -56,7 +56,7 @@ test "every row of the invoices agrees with the plain kernel's" (seed: u32) {
 }
 
 fn without_minimums(workload: Workload) -> Workload {
-  Workload { ..workload, general_minimum: none, own_minimums: Map() }
+  Workload { ..workload, minimums: PerTenant {} }
 }
 
 fn rows_without_amounts(workload: Workload) -> List<Text> {
@@ -90,7 +90,7 @@ test "another tenant's minimum never changes my amounts" (seed: u32, minimum: u8
   workload = parse(random_plan(seed).text)
   for changed in 0..workload.tenants.size {
     var other = copy workload
-    other.own_minimums[TenantId.at(workload.tenants, changed)] = minimum
+    other.minimums.own[TenantId.at(workload.tenants, changed)] = minimum
     for tenant in 0..workload.tenants.size {
       expect tenant == changed or amounts_of(other, tenant) == amounts_of(workload, tenant)
     }

@@ -44,6 +44,11 @@ pub data Traffic { port: PortNumber, count: Count, start: Cycles, gap: Cycles }
 
 pub data Price { cents: Cents, per: Count }  // `per` is in cycles.
 
+// A general value, and the tenants' own, which override it.
+pub data PerTenant<T> { general: T? = none, own: Map<TenantId, T> = Map() }
+
+pub fn PerTenant.get<T: Copy>(self, tenant: TenantId) -> T? { @own.get(tenant) else @general }
+
 pub data Workload {
   settings: List<Cycles> = Setting.all.map(setting => setting.standard),
   tenants: List<Text> = [],
@@ -55,10 +60,8 @@ pub data Workload {
 
   // These only matter to the invoices.
   period: Count? = none,
-  general_price: Price? = none,
-  own_prices: Map<TenantId, Price> = Map(),
-  general_minimum: Cents? = none,
-  own_minimums: Map<TenantId, Cents> = Map(),
+  prices: PerTenant<Price> = PerTenant {},
+  minimums: PerTenant<Cents> = PerTenant {},
 
   // How many packets, requests and flushes may be unfinished at once. Only tests change it.
   max_unfinished: Size = 10_000_000,
