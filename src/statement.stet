@@ -15,6 +15,8 @@ pub type Statement {
   claim @processes.sum(process => process.cycles) == @busy
 
 pub fn Statement.of(ledger: Ledger) -> Statement {
+  // A held cycle would be on nobody's bill. The first line checks for one in any build, even one
+  // that hasn't been proved. The second never runs, and makes each caller prove that there's none.
   require ledger.holds.values.is_empty()
   proved require ledger.holds.values.is_empty()
 
