@@ -28,7 +28,7 @@ None.
 - A general price or minimum covers tenants declared above and below it.
 
 ### The machine
-- It has one processor. A run goes on until every request, flush and interrupt is finished, and the same workload always gives the same statement.
+- A run goes on until every request, flush and interrupt is finished, and the same workload always gives the same statement.
 - Threads take turns in the order they became ready. The driver and the flusher have no priority, so interrupt time can be held for many turns.
 - A thread that's alone runs with no timer interrupts, but uses up its turn, so it may be preempted as soon as another is ready. Going back to the thread that ran last costs no switch.
 - Interrupts and switches can't be interrupted. Each disk request has its own interrupt, and those come first. One network interrupt reports all the packets that are waiting.
@@ -37,10 +37,8 @@ None.
 
 ### Who pays
 - A switch back to any thread whose last turn was ended by the timer is overhead, even if the timer stopped it between two jobs. Any other is paid for by the work that it starts or resumes, even if it follows a timer interrupt, and even if that work only has to exit or reply. In a server, that's one request, and not those queued behind it. In the driver or the flusher, it's the batch, so the switch shows under "interrupts", "flushes" or "stray packets".
-- Stray packets, which are those for a port that no tenant owns, are overhead.
 - A tenant's contribution to a network interrupt is its number of packets. A flush's writers also pay for the interrupt that ends it, by the same pages.
 - The cycles that rounding leaves over go to the largest remainders, and in a tie, to the first contributor. Nothing is carried between batches, so the same tenant can pay that one cycle in each of many equal batches.
-- "After exit" is the part of a tenant's total that was charged after the process that caused it had exited.
 - Held time counts as "after exit" or not when it's settled. In a batch, that's the exited processes' part of the tenant's share, rounded down. Work from a port is never after exit.
 - In the bill by process, `[kernel]` has the context switches, and the interrupts that came while no thread was on the processor.
 
@@ -55,4 +53,3 @@ None.
 - A run is refused as soon as it passes the limit on floods, or is known to need too many rows. It's refused for an amount once it has ended.
 - Toward the limit on floods, a packet counts from its arrival until the driver has identified it, and then its request takes its place. The driver identifies an interrupt's packets together, once it has spent the time for all of them.
 - A request counts until its server has finished it. A flush counts once, however many writers it has, from its batch's closing until the driver has identified the interrupt that ends it. Processes, reads and dirty pages don't count.
-- A run that would put more than 2^63 - 1 pages in one flush is refused.

@@ -1,51 +1,98 @@
 # Who Caused the Work
 
-`whocaused` runs tenants' workloads on a simulated kernel with shared servers. A billing tag goes
-along with each request, so the time spent in servers, context switches, interrupts and background
-flushes is charged to the tenant that caused it. The statement compares those charges with a simple
-bill by process. It can also [invoice each billing period](#invoices), in money.
+On a machine that tenants share, much of the time goes to servers, context switches, interrupts and
+background flushes. A simple bill by process charges most of that to nobody. `whocaused` shows who
+caused it.
 
-    stet build -o tmp/whocaused
-    tmp/whocaused examples/shared_host.txt
+It runs tenants' workloads on a simulated kernel with one processor. A billing tag goes along with
+each request, so that shared work is charged to the tenant that caused it. It then prints a statement
+that compares those charges with the bill by process. It can also
+[invoice each billing period](#invoices), in money.
 
-With no file, it reads standard input. This is the end of
-[that example's statement](examples/shared_host.out):
+## A first run
 
-    The two bills compared
-    payer                by cause  by process   difference
-    shop               23,951,328           0   23,951,328
-    analytics          29,251,322   2,628,500   26,622,822
-    miner              30,001,500  30,397,500     -396,000
-    declared overhead   1,412,750           0    1,412,750
-    billed to nobody            0  51,590,900  -51,590,900
-    busy cycles        84,616,900  84,616,900            0
+This workload is [examples/shared_server.txt](examples/shared_server.txt). Ann's process sends three
+inserts to a shared database, and exits without waiting for them. Bob's does some work of its own,
+waits for one insert, and then sleeps.
 
-    The machine was busy for 84,616,900 cycles, and idle for 156,254,600.
-    The bill by process leaves 61.0% of the busy cycles billed to nobody.
-
-The exit code is 1 if the workload is refused, 2 for a wrong option or a file that can't be read, 3
-if the output couldn't be written, and 141 if the pipe that it went to was closed. A workload is
-refused, and gets no statement, if:
-
-- It has a mistake, or declares no tenant.
-- Its last line has no line ending, so that it may have been cut short.
-- It overflows the clock, which ends at cycle 2^63 - 1. It's refused at once if any one process's
-  start, plus its own `work` and `sleep` over all its repeats, passes that. Any other overflow is
-  only found when the run gets there.
-- More than 10,000,000 packets, requests and flushes, counted together, are unfinished at once. A
-  whole run may have any number, and none is ever dropped.
-
-## Writing a workload
-
-    tenant shop
+    tenant ann
+    tenant bob
 
     server db
       on insert
         work 9_000
         write 4
 
-    process import of shop repeat 100
+    process import of ann repeat 3
       send db.insert
+
+    process report of bob
+      work 20_000
+      call db.insert
+      sleep 2_000_000
+
+Build the command and run it. With no file, or with `-`, it reads standard input.
+
+    stet build -o tmp/whocaused
+    tmp/whocaused examples/shared_server.txt
+
+It prints this statement, in which the figures are processor cycles:
+
+    Charges by cause
+    tenant  own work  in servers  switches  interrupts  flushes   total  after exit
+    ann          900      27,000     3,000       3,225   20,925  55,050      52,650
+    bob       20,300       9,000     4,500       1,075    6,975  41,850           0
+
+    Declared overhead
+    kind              cycles
+    context switches       0
+    timer interrupts       0
+    stray packets          0
+
+    Bill by process
+    process    billed to  cycles
+    [kernel]   (nobody)   12,500
+    import     ann           900
+    report     bob        20,300
+    db         (nobody)   36,000
+    [driver]   (nobody)      800
+    [flusher]  (nobody)   26,400
+
+    The two bills compared
+    payer              by cause  by process  difference
+    ann                  55,050         900      54,150
+    bob                  41,850      20,300      21,550
+    declared overhead         0           0           0
+    billed to nobody          0      75,700     -75,700
+    busy cycles          96,900      96,900           0
+
+    The machine was busy for 96,900 cycles, and idle for 1,967,800.
+    The bill by process leaves 78.1% of the busy cycles billed to nobody.
+
+"Charges by cause" is what each tenant owes. Its first five figures add up to the total.
+
+| Column | What it counts |
+|-|-|
+| own work | The tenant's own processes, including the cost of sending their requests |
+| in servers | The work that servers did for its requests |
+| switches | The context switches that started or resumed its work. Their number depends on who else is running |
+| interrupts | Its share of the disk's and the network's interrupts |
+| flushes | Its share of flushing written pages to the disk |
+| after exit | The part of the total that was charged after the process that caused it had exited. It isn't an extra charge |
+
+Most of Ann's total is after exit, because the database did her inserts once her process had gone.
+
+"Declared overhead" is what no tenant pays for: the timer's interrupts, the switches back to the
+threads that it stopped, and stray packets, which are those for a port that no tenant owns.
+
+"Bill by process" gives each cycle to whichever process was on the processor, even if it was only
+being interrupted. Servers and the kernel's threads belong to no tenant, so their time is billed to
+nobody, and Ann pays for just 900 cycles.
+
+There's also [a larger example](examples/shared_host.txt), with
+[its statement](examples/shared_host.out).
+
+## Writing a workload
 
 Declare each name before you use it. A server can only ask servers above it. Times are in cycles,
 `#` begins a comment, and indentation is ignored.
@@ -89,9 +136,7 @@ workload that has lost whole lines is billed for what's left.
 | `disk_delay` | 200,000 | How long the disk takes | |
 | `flush_delay` | 1,000,000 | From a batch's first write until it's closed | |
 
-The bill by process gives each cycle to whichever process was on the processor, even if it was only
-being interrupted. Servers and the kernel's threads belong to no tenant, so their time is billed to
-nobody. [NOTES.md](NOTES.md) has the finer rules.
+[NOTES.md](NOTES.md) has the finer rules.
 
 ## Invoices
 
@@ -142,12 +187,6 @@ period 1 is paid in period 3.
 Import the payer column as text. A tenant's name is printed exactly as it was declared, and a
 spreadsheet may take one such as `007` or `-A1` for a number or a formula.
 
-With `--invoices`, a workload is also refused, and gets no rows, if:
-
-- A tenant has no price, even one with no work.
-- There would be more than 1,000,000 rows under the heading.
-- A tenant's amounts would add up to more than 2^63 - 1 cents.
-
 ### Minimums
 
 If a tenant owes less than its minimum at a row, the amount is `0.00`, and what it owes is put off to
@@ -159,120 +198,175 @@ A tenant's last row has all that it owes, even if that's less than its minimum, 
 still add up to the price of its total. With `minimum 50`, 0.20 and 0.20 become 0.00 and 0.40.
 A minimum therefore does nothing without a `period`, since each tenant's one row is then its last.
 
-## What's proved
+## Refusals and exit codes
 
-A workload that stops in the middle of a line is never read, and so never billed. A run is refused
-for the clock before it begins just if some process's start, `work` and `sleep` pass the last cycle.
+The exit code is 1 if the workload is refused, 2 for a wrong option or a file that can't be read, 3
+if the output couldn't be written, and 141 if the pipe that it went to was closed. A workload is
+refused, and gets no statement, if:
 
-The rest hold of every run that gets as far as a statement or invoices. They begin with the workload
-as it was parsed, and end before the numbers become text.
+- It has a mistake, or declares no tenant.
+- Its last line has no line ending, so that it may have been cut short.
+- It overflows the clock, which ends at cycle 2^63 - 1. It's refused at once if any one process's
+  start, plus its own `work` and `sleep` over all its repeats, passes that. Any other overflow is
+  only found when the run gets there.
+- More than 10,000,000 packets, requests and flushes, counted together, are unfinished at once. A
+  whole run may have any number, and none is ever dropped.
+- One flush would have more than 2^63 - 1 pages.
 
-When threads take many identical turns, the kernel charges those turns together, and may do that
-later, so that the ledger's clock is behind for a while. For those turns, it's only tested who pays
-for the switches. What's proved about periods goes by the ledger's clock, and it's only tested that
-this puts each cycle in the right one.
+With `--invoices`, a workload is also refused, and gets no rows, if:
 
-The kernel, against what [src/demand.stet](src/demand.stet) works out from the workload alone:
+- A tenant has no price, even one with no work.
+- There would be more than 1,000,000 rows under the heading.
+- A tenant's amounts would add up to more than 2^63 - 1 cents.
 
-- A tenant's "own work" and "in servers" are exactly the cycles of its processes, its ports'
-  requests and all the requests that those lead to. That's so through any number of servers, whoever
-  else is running, and whether or not the requester has exited.
-- Over a whole run, a tenant's contributions to flushes are exactly the pages that its work wrote.
-  Its contributions to interrupts are exactly those pages, its reads and its ports' packets.
-- No cycles are still held, waiting for an owner, when the statement is made.
+## What's proved, and what's only tested
 
-Who pays for a context switch, though when one is needed is only tested:
+The kernel enters each busy cycle in the *ledger*, which has an account for each tenant and each kind
+of overhead. A flush or an interrupt is a *batch*, which may have several contributors. The ledger
+keeps a batch's cycles in a *hold*, and then *settles* the hold by dividing them among those.
 
-- No tenant is charged directly for a switch back to a thread that's marked as stopped by the timer.
-  That tenants don't pay for it later, as part of an interrupt or a flush, is only tested.
-- Any other switch to a process or a server goes in the "switches" of the tenant whose work it starts
-  or resumes, and no other tenant pays. Any other to the driver or the flusher is held with its batch.
+Apart from the first two topics below, what's proved holds of every run that gets as far as a
+statement or invoices. It begins with the workload as it was parsed, and ends before the numbers
+become text.
 
-The limit on floods:
+What's only tested is tried on examples and on random workloads. For the random ones, every name and
+number in the printed statement and invoices is compared with that of a plain kernel, which shares no
+code with the real one or with the parser.
 
-- After each thing that the kernel does, its count of what's unfinished is exactly the packets,
-  requests and flushes in its queues and on the disk, and is within the limit.
+One thing is neither, but is **checked on every run**: when the run ends, no process, request, packet
+or dirty page is still waiting, and no turn is left uncharged. Otherwise the command would panic, and
+print no statement or invoices.
 
-The ledger, whose clock no other code can move. It keeps a batch's cycles in a *hold*,
-and then *settles* the hold by dividing them among the contributors:
+### Reading a workload
+
+It's **proved** that a workload that stops in the middle of a line is never read, and so never
+billed, and that there's no statement for one that declares no tenant.
+
+The rest of reading a workload is **only tested**, including who owns each process, port and request.
+
+### Reaching the end of a run
+
+It's **proved** that a run is refused for the clock before it begins just if some process's start,
+`work` and `sleep` pass the last cycle.
+
+It's **only tested** that a valid workload runs to its end, without a panic, unless it passes one of
+the limits.
+
+### The limit on floods
+
+It's **proved** that after each thing that the kernel does, its count of what's unfinished is exactly
+the packets, requests and flushes in its queues and on the disk, and is within the limit.
+
+It's **only tested** that the limit is 10,000,000, that a run within it isn't refused, and when each
+packet, request and flush begins and ends.
+
+### The bills add up
+
+These are **proved**:
 
 - Every busy cycle is in exactly one account or hold, and on the bill of the process that the kernel
-  named when it was spent.
-- Only spending and settling move cycles, and neither touches any hold but its own.
+  named when it was spent. Only spending and settling move cycles, and neither touches any hold but
+  its own.
+- Tenant charges plus declared overhead equal the busy cycles exactly, and so does the bill by
+  process. So do the payers' rows in "The two bills compared", for each bill.
+- A tenant's five columns add up to its total, and "after exit" is at most that.
+
+The order of turns, the amounts of overhead and of "after exit", and printing the results are **only
+tested**. So are which process is on the processor, and which tenant it's billed to, in the bill by
+process.
+
+### A tag follows its request
+
+These are **proved**:
+
+- A tenant's "own work" and "in servers" are exactly the cycles of its processes, its ports' requests
+  and all the requests that those lead to, as [src/demand.stet](src/demand.stet) works them out from
+  the workload alone. That's so through any number of servers, whoever else is running, and whether
+  or not the requester has exited. This relies on the check at the end of the run.
+- A tag never changes tenant. Cycles spent under it go to that tenant alone, whether or not its
+  requester has exited.
+- Changing tags changes one field, and allocates nothing.
+
+It's **only tested** that changing tags takes constant time. One test has 200,000 tags in the ledger.
+Another counts the built program's instructions: a call and a read may take at most a tenth more with
+5,000 tenants than with 10. That count needs valgrind, and is skipped without it.
+
+### Interrupts and flushes are shared out
+
+These are **proved**:
+
+- Cycles spent under a hold are charged to nobody until it's settled, and only settling adds to a
+  tenant's "interrupts" and "flushes". No cycles are still held when the statement is made.
 - Settling a batch charges exactly the cycles that were held for it. Each tenant is less than one
   cycle from its exact share of that batch, so one that contributed nothing pays nothing. Rounding
   can still add up over many batches.
-- Only settling adds to a tenant's "interrupts" and "flushes".
-- A tag never changes tenant. Cycles spent under it go to that tenant alone, whether or not its
-  requester has exited. Cycles spent under a hold are charged to nobody until it's settled.
-- Changing tags changes one field, and allocates nothing.
+- Over a whole run, a tenant's contributions to flushes are exactly the pages that its work wrote.
+  Its contributions to interrupts are exactly those pages, its reads and its ports' packets. This
+  relies on the check at the end of the run.
 
-The statement:
+It's **only tested** which batch each page, read or packet is in, what each flush and interrupt
+costs, and who gets the cycles left over from rounding. It's also only tested that all of a batch's
+cost is held for its owners, and none of it is booked as overhead.
 
-- Tenant charges plus declared overhead equal the busy cycles exactly, and so does the bill by
-  process. So do the payers' rows in "The two bills compared", for each bill.
-- There's none for a workload that declares no tenant.
-- A tenant's five columns add up to its total, and "after exit" is at most that.
+### Who pays for a context switch
 
-The invoices, for periods of any length. Finding each tenant's price and minimum is only tested.
+These are **proved**, for turns that are taken one at a time:
+
+- No tenant is charged directly for a switch back to a thread that's marked as stopped by the timer.
+- Any other switch to a process or a server goes in the "switches" of the tenant whose work it starts
+  or resumes, and no other tenant pays. Any other to the driver or the flusher is held with its batch.
+
+It's **only tested** when a switch is needed, which threads are marked as stopped by the timer, and
+that nothing but a switch adds to "switches". It's also only tested that a switch back is overhead,
+and that tenants don't pay for it later, as part of an interrupt or a flush. When threads take many
+identical turns, the kernel charges those together, and who pays for their switches is only tested.
+
+### Each cycle is in the right period
+
+The ledger has its own clock, which no other code can move. Identical turns may be charged late and
+out of order, so that the ledger's clock is behind the machine's for a while. These are **proved**,
+for periods of any length, but go by the ledger's clock:
 
 - A tenant's rows add up, in every column, to its account at the end of that run, which is what a
   statement prints.
-- Its amounts add up to the price of its total, rounded down once, whatever its minimum.
-- By any close, it's never been invoiced for more than the price of the cycles in its rows so far,
-  rounded down once. Any of that price that's put off is less than its minimum.
-- At each close, it's invoiced for nothing if it owes less than its minimum and has more cycles to
-  come, and otherwise for all that it owes. So its amounts depend only on its own cycles, price and
-  minimum.
 - A period's tenant totals, overhead and held at close add up to its busy cycles plus what was held
   at the close before. Nothing is held at the last close.
 - A cycle that's charged directly to a tenant is in its row for the period in which it's spent. A
   held cycle is in no tenant's row until it's settled, and then never in a period that closed before
   that.
 
-## What's checked on every run
+These are **only tested**:
 
-That no process, request, packet or dirty page is still waiting when the run ends. If one were, the
-command would panic and print no statement. The kernel's first two rules rely on this check, with or
-without `--invoices`. It also checks that no turn is left uncharged then.
+- The ledger's clock puts each cycle in the right period. Identical turns are all charged before the
+  next close, and before their requester exits.
+- Periods are as long as declared, and each has the right overhead and busy cycles. A batch isn't
+  invoiced in a later period than its own.
+- The right rows are printed, in the right order.
+- Periods, prices, minimums and `--invoices` change neither the run nor the statement.
 
-## What's only tested
+### Amounts and minimums
 
-On random workloads, every name and number in the printed statement and invoices is compared with
-that of a plain kernel, which shares no code with the real one or with the parser. That and the
-examples test:
+These are **proved**, for the price and the minimum that were found for each tenant:
 
-- Reading a workload, including who owns each process, port and request, and printing the results.
-- Which batch each page, read or packet is in, and what each flush and interrupt costs.
-- That all of that cost is held for its owners, and none of it is booked as overhead.
-- The order of turns, and the amount of overhead.
-- When a switch is needed, which threads are marked as stopped by the timer, and that a switch back
-  to one of those is overhead.
-- Who pays for the switches in a run of identical turns, and that nothing but a switch adds to
-  "switches".
-- In the bill by process, which process is on the processor, and which tenant it's billed to.
-- Who gets the cycles left over from rounding, and the amount of "after exit".
-- That the limit on floods is 10,000,000, that a run within it isn't refused, and when each packet,
-  request and flush begins and ends.
-- That periods, prices, minimums and `--invoices` don't change the run, and that periods are as long
-  as declared.
-- That a workload has the same rows and cycles without its minimums, and that changing one tenant's
-  leaves the others' amounts as they were.
-- That identical turns, which are charged together and out of order, are all charged before the next
-  close, and before their requester exits.
-- Each period's overhead and busy cycles, which rows are printed and in what order, and that a batch
-  isn't invoiced in a later period than its own.
-- That invoices are refused just for a missing price, too many rows or too large an amount, and that
-  the run stops early for its rows.
-- That the time for many long jobs grows about as their number does.
-- That memory follows what's waiting, and keeps to the figures below.
-- That a valid workload runs to its end, without a panic, unless it passes one of the limits.
+- Its amounts add up to the price of its total, rounded down once, whatever its minimum.
+- By any close, it's never been invoiced for more than the price of the cycles in its rows so far,
+  rounded down once. Any of that price that's put off is less than its minimum.
+- At each close, it's invoiced for nothing if it owes less than its minimum and has more cycles to
+  come, and otherwise for all that it owes. So its amounts depend only on its own cycles, price and
+  minimum.
 
-That changing tags takes constant time is tested with 200,000 tags in the ledger, and by counting the
-built program's instructions: a call and a read may take at most a tenth more with 5,000 tenants
-than with 10. That count needs valgrind, and is skipped without it.
+These are **only tested**:
+
+- The right price and minimum are found for each tenant.
+- A workload has the same rows and cycles without its minimums, and changing one tenant's leaves the
+  others' amounts as they were.
+- Invoices are refused just for a missing price, too many rows or too large an amount, and the run
+  stops early for its rows.
 
 ## Time and memory
+
+Nothing in this section is proved. It's only tested that the time for many long jobs grows about as
+their number does, and that memory follows what's waiting, and keeps to these figures.
 
 It simulates about ten million calls to a server a second. A run's time grows with the number of
 steps and packets, counting each repeat, but a step can be as long as you like, however many are
@@ -290,3 +384,16 @@ A million rows of invoices take about 90 MB and a fifth of a second for one tena
 two seconds for a million tenants. Idle periods cost nothing. Each close takes about a tenth of a
 microsecond for each thread that's taking turns then. So 1,000 processes that all compute through a
 year of hourly periods take under a second, and through 250,000 periods, up to half a minute.
+
+## Finding your way in the code
+
+[src/main.stet](src/main.stet) has the parser read a workload, and the kernel run it. The top of
+[src/kernel.stet](src/kernel.stet) lists the kernel's parts. They enter cycles in the
+[ledger](src/ledger.stet), from which the [statement](src/statement.stet) or the
+[invoices](src/invoices.stet) are made.
+
+Beside each module's own tests, src/command_*.tests try the whole command, and the scripts in test/
+try the built program at its real limits. The spec functions, src/plans.tests and src/plain_*.tests
+may look like copies of the code that they check. They're kept apart so that one slip can't be in both.
+
+To check a change, run `stet prove --thorough` and then `stet test --thorough --scripts`.

@@ -3,8 +3,10 @@
 set -eu
 
 examples=$(dirname "$0")/../examples
-"$PROGRAM" "$examples/shared_host.txt" > out
-diff "$examples/shared_host.out" out
+for name in shared_server shared_host; do
+  "$PROGRAM" "$examples/$name.txt" > out
+  diff "$examples/$name.out" out
+done
 
 "$PROGRAM" --invoices "$examples/shared_flush.txt" > out
 diff "$examples/shared_flush.csv" out
