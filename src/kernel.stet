@@ -20,8 +20,8 @@ import ./demand {
   Meter, charges_what_is_caused, cycles_of, demand, divides_by_what_is_caused, earliest_exit,
   packet_demand, process_demand, script_demand, steps_demand, steps_of, traffic_demand,
 }
-import ./kernel/group_tree { Group, GroupId, Groups, Waiting }
 import ./invoices { Invoices, is_invoiced_in_full, is_priced_by, keeps_minimums, terms_in }
+import ./kernel/group_tree { Group, GroupId, Groups, Waiting }
 import ./ledger {
   Account, AccountId, Batch, ClockOverflow, Container, ContainerId, Contribution, HoldId, Ledger,
   ProcessId, Tag, is_charged_for, weight_of,
